@@ -1,0 +1,81 @@
+// The player's one screen memory, and the two commands that change it.
+//
+// The screen is a grid of tiles. Each has one bit for each pixel, and one ink for the pixels that
+// are set. There's no second buffer, so a line is prepared in place, in tiles whose ink is hidden.
+must not panic
+
+pub const columns = 84
+pub const rows = 13
+pub const tile_width = 6
+pub const tile_height = 10
+
+pub type Column = Int where 0 <= it < columns
+pub type Row = Int where 0 <= it < rows
+
+// The pixel at (x, y) of a tile is bit y * tile_width + x.
+pub type Pixels = u64 where it < 1 << (tile_width * tile_height)
+
+pub type Ink = hidden | waiting | singing | sung
+pub data Tile { pixels: Pixels = 0, ink: Ink = :hidden }
+
+// A rectangle of tiles, which includes all four of its edges.
+pub data Area { left: Column, top: Row, right: Column, bottom: Row }
+  where left <= right, top <= bottom
+
+pub type Command = tile(column: Column, row: Row, pixels: Pixels) | color(area: Area, ink: Ink)
+
+pub type Screen { tiles: [[Tile; columns]; rows] }
+
+// The memory of a player that has just been switched on, or has just jumped.
+pub fn Screen.new() -> Screen { Screen { tiles: [[Tile {}; columns]; rows] } }
+
+pub fn Screen.tile(self, column: Column, row: Row) -> Tile { @tiles[row][column] }
+
+pub fn Screen.apply(edit self, command: Command) {
+  claim every row in 0..rows {
+    every column in 0..columns {
+      @tiles[row][column] == tile_after(command, column, row, (old @tiles)[row][column])
+    }
+  }
+
+  match command {
+    :tile(column, row, pixels) => @tiles[row][column].pixels = pixels
+    :color(area, ink) => for row in area.top..area.bottom + 1 {
+      invariant every y in 0..rows {
+        every x in 0..columns {
+          before = (old @tiles)[y][x]
+          @tiles[y][x] == if y < row { tile_after(command, x, y, before) } else { before }
+        }
+      }
+
+      color_row(edit @tiles[row], area, ink)
+    }
+  }
+}
+
+fn color_row(edit tiles: [Tile; columns], area: Area, ink: Ink) {
+  claim every x, tile in old tiles {
+    tiles[x] == if area.left <= x <= area.right { Tile { ..tile, ink } } else { tile }
+  }
+
+  for column in area.left..area.right + 1 { tiles[column].ink = ink }
+}
+
+// What a command does to the tile at one place. Drawing never uncovers a hidden tile, and coloring
+// never changes a tile's shape.
+pub spec fn tile_after(command: Command, column: Int, row: Int, tile: Tile) -> Tile {
+  match command {
+    :tile(x, y, pixels) if x == column and y == row => Tile { ..tile, pixels }
+    :color(area, ink)
+      if area.left <= column <= area.right and area.top <= row <= area.bottom => Tile {
+        ..tile,
+        ink,
+      }
+    else => tile
+  }
+}
+
+// What a viewer sees of the tile.
+pub fn Tile.visible(self) -> Tile {
+  if @ink is :hidden { Tile {} } else { self }
+}
