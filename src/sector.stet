@@ -1,0 +1,115 @@
+// One sector of a disc: a fiftieth of a second of sound, and the side channel beside it.
+//
+//   882 bytes   441 samples, signed and of 16 bits
+//   1 byte      how many of the slots are in use
+//   11 bytes    for each slot. There are as many slots as the allowance, and a spare one is zeros
+//   4 bytes     the CRC-32 of the bytes above, started from the sector's number
+//
+// A slot holds one command:
+//
+//   'T', column, row, 8 bytes of pixels
+//   'C', left, top, right, bottom, ink, 5 zeros
+//
+// Numbers are little-endian. Starting the CRC from the sector's number catches a misplaced sector.
+must not panic
+
+import crc
+import ./screen { Area, Column, Command, Ink, Pixels, Row }
+import ./timeline { SectorNumber }
+
+pub const max_allowance = 8
+pub const audio_size = 2 * timeline.samples_per_sector
+const slot_size = 11
+const first_slot = audio_size + 1
+const checksum_size = 4
+
+// How many commands each sector of a disc has room for.
+pub type Allowance = Int where 1 <= it <= max_allowance, "has to be from 1 to 8"
+pub data Sector { audio: [u8], commands: List<Command> }
+
+pub table Damage | message: Str {
+  bad_checksum   | "its checksum is wrong"
+  over_allowance | "it has more commands than its allowance"
+  bad_command    | "it has an impossible command"
+}
+
+pub fn size(allowance: Allowance) -> Size { first_slot + allowance * slot_size + checksum_size }
+
+pub fn encode(sector: Sector, number: SectorNumber, allowance: Allowance) -> List<u8> {
+  require sector.audio.size == audio_size, sector.commands.size <= allowance
+  claim result.size == size(allowance)
+
+  var bytes = List.filled(size(allowance) - checksum_size, u8(0))
+  bytes[..audio_size].copy_from(sector.audio)
+  bytes[audio_size] = u8(sector.commands.size)
+  for slot, command in sector.commands {
+    at = first_slot + slot * slot_size
+    bytes[at..at + slot_size].copy_from(encode_command(command))
+  }
+
+  bytes.put_le32(crc.crc32(u32(number), bytes))
+  bytes
+}
+
+pub fn decode(bytes: [u8], number: SectorNumber, allowance: Allowance) -> Sector {
+  require bytes.size == size(allowance)
+  claim if succeeds {
+    result.commands.size <= allowance and result.audio == bytes[..audio_size]
+  }
+
+  end = bytes.size - checksum_size
+  if bytes.load_le32(end) != crc.crc32(u32(number), bytes[..end]) { fail Damage.bad_checksum }
+  used = Int(bytes[audio_size])
+  if used > allowance { fail Damage.over_allowance }
+
+  var commands = List<Command>()
+  for slot in 0..used {
+    at = first_slot + slot * slot_size
+    command = decode_command(bytes[at..at + slot_size]) else fail Damage.bad_command
+    commands.push(command)
+  }
+
+  Sector { audio: bytes[..audio_size], commands }
+}
+
+fn encode_command(command: Command) -> [u8; slot_size] {
+  claim decode_command(result) == command
+
+  match command {
+    :tile(column, row, pixels) => {
+      var slot: [u8; slot_size] = ['T', u8(column), u8(row), 0, 0, 0, 0, 0, 0, 0, 0]
+      slot.store_le64(3, pixels)
+      slot
+    }
+    :color(Area { left, top, right, bottom }, ink) => [
+      'C',
+      u8(left),
+      u8(top),
+      u8(right),
+      u8(bottom),
+      u8(Int(ink)),
+      0,
+      0,
+      0,
+      0,
+      0,
+    ]
+  }
+}
+
+fn decode_command(slot: [u8]) -> Command? {
+  require slot.size == slot_size
+
+  left = try Column.of(slot[1])
+  top = try Row.of(slot[2])
+  match slot[0] {
+    'T' => :tile(left, top, try Pixels.of(slot.load_le64(3)))
+    'C' => {
+      right = try Column.of(slot[3])
+      bottom = try Row.of(slot[4])
+      if left > right or top > bottom { return none }
+      :color(Area { left, top, right, bottom }, try Ink.all.get(slot[5]))
+    }
+    else => none
+  }
+}
