@@ -1,0 +1,93 @@
+// The table of contents, which comes before a disc's sectors.
+//
+//   5 bytes    "SING" and the format's version, which is the byte 1
+//   1 byte     the allowance
+//   4 bytes    how many sectors there are
+//   4 bytes    how many marks there are
+//   32 bytes   for each mark: its sector in 4 bytes, and its name, padded with zeros
+//   4 bytes    the CRC-32 of the bytes above
+//
+// Numbers are little-endian.
+must not panic
+
+import crc
+import ./sector { Allowance }
+import ./timeline { SectorCount, SectorNumber }
+
+const signature: [u8; 5] = ['S', 'I', 'N', 'G', 1]
+pub const head_size = 14
+const mark_size = 32
+const checksum_size = 4
+
+pub const max_name_size = mark_size - 4
+const name_characters = ascii_set_where(c => c is 'a'..='z' | 'A'..='Z' | '0'..='9' | '-' | '_')
+
+// How far before a mark a player starts to read. It's long enough to prepare the widest line at an
+// allowance of 1, with the usual notice.
+pub const run_in = 4 * timeline.sectors_per_second
+
+pub type Name = Text where 1 <= it.size <= max_name_size, it.bytes.all(c => name_characters.has(c))
+
+// A restart point. `start` is the first sector that's seen and heard.
+pub data Mark { name: Name, start: SectorNumber }
+pub data Contents { allowance: Allowance, sector_count: SectorCount, marks: List<Mark> }
+
+pub table Damage | message: Str {
+  not_a_disc     | "it isn't a sing-along disc"
+  bad_contents   | "its table of contents is damaged"
+  wrong_size     | "its size isn't the one that its table of contents gives"
+}
+
+// The sector that a player jumps to, with empty memory, to play from this mark.
+pub fn Mark.entry(self) -> SectorNumber { max(@start - run_in, 0) }
+
+pub fn encode(contents: Contents) -> List<u8> {
+  require contents.marks.size <= u32.max_value()
+
+  var bytes = List<u8>()
+  bytes.extend(signature)
+  bytes.push(u8(contents.allowance))
+  bytes.put_le32(u32(contents.sector_count))
+  bytes.put_le32(u32(contents.marks.size))
+  for mark in contents.marks {
+    bytes.put_le32(u32(mark.start))
+    bytes.extend(mark.name)
+    bytes.grow_by(max_name_size - mark.name.size, 0)
+  }
+
+  bytes.put_le32(crc.crc32(0, bytes))
+  bytes
+}
+
+// Returns the size of the whole table, given at least its first `head_size` bytes.
+pub fn size(head: [u8]) -> Size {
+  if head.size < head_size or not head.starts_with(signature) { fail Damage.not_a_disc }
+  head_size + Int(head.load_le32(10)) * mark_size + checksum_size
+}
+
+pub fn decode(bytes: [u8]) -> Contents {
+  claim if succeeds {
+    every mark in result.marks { mark.start < result.sector_count }
+  }
+
+  if bytes.size != size(bytes) { fail Damage.wrong_size }
+  end = bytes.size - checksum_size
+  if bytes.load_le32(end) != crc.crc32(0, bytes[..end]) { fail Damage.bad_contents }
+  allowance = Allowance.of(bytes[5]) else fail Damage.bad_contents
+  sector_count = SectorCount.of(bytes.load_le32(6)) else fail Damage.bad_contents
+
+  var marks = List<Mark>()
+  for entry in bytes[head_size..end].chunks(mark_size) {
+    mark = decode_mark(entry) else fail Damage.bad_contents
+    if mark.start >= sector_count { fail Damage.bad_contents }
+    marks.push(mark)
+  }
+
+  Contents { allowance, sector_count, marks }
+}
+
+fn decode_mark(entry: [u8]) -> Mark? {
+  start = try SectorNumber.of(try entry.le32(0))
+  (name, _) = entry[4..].cut(0)
+  Mark { name: try Name.of(try name.utf8()), start }
+}
