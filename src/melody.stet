@@ -1,0 +1,91 @@
+// A melody, timed to the sample, and the notation for its notes.
+must only panic explicitly
+
+import ./timeline { sample_rate }
+
+// A disc ends with this much silence, in which its last line is taken down.
+pub const run_out = timeline.sectors_per_second
+
+// Time is added up in fractions of a sample, so that rounding doesn't build up over a long song.
+const ticks_per_sample = 1 << 24
+const ticks_per_sector = ticks_per_sample * timeline.samples_per_sector
+const ticks_per_minute = ticks_per_sample * sample_rate * 60
+const max_ticks = (timeline.max_sectors - run_out) * ticks_per_sector
+
+type Ticks = Int where 0 <= it <= max_ticks
+pub type Positive = Int where it > 0
+
+// Semitones above C0. The highest is B#8.
+pub type Pitch = Int where -1 <= it <= 108
+
+// A note sounds from sample `start` until just before sample `end`.
+pub data Note { pitch: Pitch, start: Size, end: Size }
+
+pub type Melody {
+  pub readonly notes: List<Note> = [],
+  pub beats_per_minute: Positive = 120,
+  length: Ticks = 0,
+}
+
+pub table Problem | message: Str {
+  bad_pitch       | "isn't a note, such as C4, F#3 or Bb5, or r for a rest"
+  bad_length      | "needs a length in beats after the colon, such as 2 or 3/4"
+  too_short       | "is shorter than a sector, which lasts 20 ms"
+  too_long        | "runs past the end of the disc, which holds 80 minutes"
+}
+
+pub fn Melody.new() -> Melody { Melody {} }
+
+// The sector in which the next note would start.
+pub fn Melody.end_sector(self) -> timeline.SectorNumber {
+  sample_at(@length) / timeline.samples_per_sector
+}
+
+// Adds a note or a rest, such as "C4", "F#3:2" or "r:1/2".
+pub fn Melody.add(edit self, word: Str) {
+  (name, beats) = word.cut(':')
+  pitch = parse_pitch(name)
+  if pitch is none and name != "r" { fail Problem.bad_pitch }
+  (count, divisor) = parse_fraction(beats else "1") else fail Problem.bad_length
+
+  ticks = i128(count) * ticks_per_minute / divisor / @beats_per_minute
+  end = Ticks.of(ticks + @length) else fail Problem.too_long
+  if pitch is some(sounded) {
+    if ticks < ticks_per_sector { fail Problem.too_short }
+    @notes.push(Note { pitch: sounded, start: sample_at(@length), end: sample_at(end) })
+  }
+
+  @length = end
+}
+
+fn sample_at(time: Ticks) -> Size { (time + ticks_per_sample / 2) / ticks_per_sample }
+
+pub fn parse_positive(digits: Str) -> Positive? { Positive.of(try digits.parse_digits(10)) }
+
+fn parse_fraction(text: Str) -> (Positive, Positive)? {
+  (count, divisor) = text.cut('/')
+  (try parse_positive(count), try parse_positive(divisor else "1"))
+}
+
+fn parse_pitch(name: Str) -> Pitch? {
+  (letter, accidental, octave) = match name.bytes {
+    [letter, octave] => (letter, 0, octave)
+    [letter, '#', octave] => (letter, 1, octave)
+    [letter, 'b', octave] => (letter, -1, octave)
+    else => return none
+  }
+
+  if octave is not '0'..='8' { return none }
+  12 * Int(octave - '0') + (try semitones_above_c(letter)) + accidental
+}
+
+table semitones_above_c(letter: u8) -> Int? {
+  'C'  => 0
+  'D'  => 2
+  'E'  => 4
+  'F'  => 5
+  'G'  => 7
+  'A'  => 9
+  'B'  => 11
+  else => none
+}
