@@ -1,0 +1,142 @@
+// Reads a song file into a melody, lines of timed syllables, and marks. README.md has the format.
+import ./contents { Mark }
+import ./font
+import ./melody { Melody, Note }
+import ./timeline { SectorCount, samples_per_sector }
+
+pub const max_letters = 40
+
+// The letters `first..after` of its line, which are sung in the sectors `start..end`.
+pub data Syllable { first: Size, after: Size, start: Size, end: Size }
+  where first < after, start < end
+
+// `number` is the line's number in the song file.
+pub data Line { number: Size, text: Text, syllables: List<Syllable> }
+  where 1 <= text.size <= max_letters, syllables.size > 0
+
+pub fn Line.start(self) -> Size { @syllables[0].start }
+pub fn Line.last_syllable(self) -> Syllable { @syllables[@syllables.size - 1] }
+
+// Each list is in order of time. Lines don't overlap, and no mark is inside one.
+pub data Song { notes: List<Note>, lines: List<Line>, marks: List<Mark>, sector_count: SectorCount }
+
+pub data Mistake { line_number: Size, message: Text }
+
+// A mistake whose line isn't known yet.
+type Complaint { message: Text }
+
+fn complain(take message: Text) -> never { fail Complaint { message } }
+
+pub fn parse(source: [u8]) -> Song {
+  var parser = Parser {}
+  for index, bytes in source.lines() {
+    parser.read_line(bytes, index + 1) catch e {
+      fail Mistake { line_number: index + 1, message: e.message }
+    }
+  }
+
+  Song {
+    notes: parser.melody.notes,
+    lines: parser.lines,
+    marks: parser.marks.values(),
+    sector_count: parser.melody.end_sector() + melody.run_out,
+  }
+}
+
+type Parser {
+  melody: Melody = Melody(),
+  lines: List<Line> = [],
+  marks: Map<Text, Mark> = Map(),
+  // If the line before was `notes`, the position of its first note in the melody.
+  phrase_start: Size? = none,
+}
+
+fn Parser.read_line(edit self, bytes: [u8], number: Size) {
+  text = bytes.utf8() else complain("the line isn't UTF-8")
+  words = text.trim_prefix("\u{feff}").words().list()
+  if words.is_empty() or words[0].starts_with("#") { return }
+
+  phrase_start = @phrase_start.take()
+  match words {
+    ["tempo", digits] => @melody.beats_per_minute = melody.parse_positive(digits)
+      else complain("a tempo is a whole number of beats a minute, from 1 up")
+    ["mark", name] => @add_mark(name)
+    ["notes", _, ..] => @add_notes(words[1..])
+    ["words", _, ..] => {
+      first_note = phrase_start else complain("words have to come just after their notes")
+      @lines.push(set_to_notes(words[1..], @melody.notes[first_note..], number))
+    }
+    else => complain("expected `tempo N`, `mark NAME`, `notes NOTE...` or `words WORD...`")
+  }
+}
+
+fn Parser.add_mark(edit self, word: Str) {
+  name = contents.Name.of(word)
+    else complain("a mark's name is up to {contents.max_name_size} letters, digits, - and _")
+  if @marks.has(name) { complain("there's already a mark named {name}") }
+  @marks[name] = Mark { name, start: @melody.end_sector() }
+}
+
+fn Parser.add_notes(edit self, words: [Str]) {
+  @phrase_start = @melody.notes.size
+  for word in words {
+    if word == "|" { continue }  // A bar line is only there for the reader.
+    @melody.add(word) catch problem { complain("\"{word}\" {problem.message}") }
+  }
+}
+
+// What's sung to one note: new letters of the line, or more of the syllable before.
+type Piece = letters(first: Size, after: Size) | hold
+
+fn set_to_notes(words: [Str], notes: [Note], number: Size) -> Line {
+  (text, pieces) = split_words(words)
+  if text.size > max_letters {
+    complain("\"{text}\" cannot fit: it has {text.size} letters, and a row holds {max_letters}")
+  }
+
+  if pieces.size != notes.size {
+    complain("the words need {pieces.size.with_noun("note", "notes")}, but have {notes.size}")
+  }
+
+  var syllables = List<Syllable>()
+  for at, piece in pieces {
+    (start, end) = (notes[at].start / samples_per_sector, notes[at].end / samples_per_sector)
+    match piece {
+      :letters(first, after) => syllables.push(Syllable { first, after, start, end })
+      :hold => {
+        held = syllables.pop() else complain("a _ needs a syllable before it")
+        syllables.push(Syllable { ..held, end })
+      }
+    }
+  }
+
+  Line { number, text, syllables }
+}
+
+// Returns the text that's shown, and its pieces.
+fn split_words(words: [Str]) -> (Text, List<Piece>) {
+  var text = "", pieces = List<Piece>()
+  for word in words {
+    if word.bytes.any(byte => font.Letter.of(byte) is none) {
+      complain("\"{word}\" can't be drawn, since the font has only printable ASCII")
+    }
+
+    var needs_space = not text.is_empty()
+    for part in word.split('-') {
+      if part == "_" {
+        pieces.push(:hold)
+      } else if part == "" {
+        some(:letters(first, after)) = pieces.pop() else complain("a - needs a syllable before it")
+        text.push('-')
+        pieces.push(:letters(first, after + 1))
+      } else {
+        if needs_space { text.push(' ') }
+        needs_space = false
+        pieces.push(:letters(text.size, text.size + part.size))
+        text.add(part)
+      }
+    }
+  }
+
+  (text, pieces)
+}

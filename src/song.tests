@@ -1,0 +1,64 @@
+test "a song with every kind of line" {
+  song = parse("""
+    # A comment.
+    tempo 60
+    notes r G4
+
+    mark verse
+    notes C4 r D4:2 | E4 F4:1/2
+    words Glo-_-ry be!
+    tempo 120
+    notes C4
+    mark end
+    """)
+
+  expect song.notes.size == 6 and song.sector_count == 450
+  expect song.marks == [Mark { name: "verse", start: 100 }, Mark { name: "end", start: 400 }]
+  expect song.lines == [
+    Line {
+      number: 7,
+      text: "Glory be!",
+      syllables: [
+        Syllable { first: 0, after: 3, start: 100, end: 300 },
+        Syllable { first: 3, after: 5, start: 300, end: 350 },
+        Syllable { first: 6, after: 9, start: 350, end: 375 },
+      ],
+    },
+  ]
+}
+
+test "two hyphens show as one, and a hold shows as nothing" {
+  line = parse("notes C4 C4 C4 C4 C4\nwords mer-ry--go _ on").lines[0]
+  expect line.text == "merry-go on"
+  expect line.syllables.map(sung => (sung.first, sung.after)) == [(0, 3), (3, 6), (6, 8), (9, 11)]
+}
+
+test "a file from Windows, and an empty one" {
+  expect parse("\u{feff}notes C4\r\nwords\tla\r\n") == parse("notes C4\nwords la")
+  expect parse("") == Song { notes: [], lines: [], marks: [], sector_count: 50 }
+}
+
+fn mistake(source: Str) -> Text {
+  _ = parse(source) catch e { return "{e.line_number}: {e.message}" }
+  "none"
+}
+
+test mistake {
+  "\nsing la"                    => "2: expected `tempo N`, `mark NAME`, `notes NOTE...` or `words WORD...`"
+  "tempo 0"                      => "1: a tempo is a whole number of beats a minute, from 1 up"
+  "mark a.b"                     => "1: a mark's name is up to 28 letters, digits, - and _"
+  "mark a\nmark a"               => "2: there's already a mark named a"
+  "notes C4:1/99"                => `1: "C4:1/99" is shorter than a sector, which lasts 20 ms`
+  "notes C4\nmark a\nwords la"   => "3: words have to come just after their notes"
+  "notes C4\nwords la\nwords la" => "3: words have to come just after their notes"
+  "notes C4 r\nwords la-la"      => "2: the words need 2 notes, but have 1"
+  "notes C4\nwords _"            => "2: a _ needs a syllable before it"
+  "notes C4\nwords -la"          => "2: a - needs a syllable before it"
+  "notes C4\nwords olé"          => `2: "olé" can't be drawn, since the font has only printable ASCII`
+}
+
+test "a row holds forty letters" {
+  expect mistake("notes C4\nwords {"o".repeat(40)}") == "none"
+  expect mistake("notes C4\nwords {"o".repeat(41)}")
+    == "2: \"{"o".repeat(41)}\" cannot fit: it has 41 letters, and a row holds 40"
+}
