@@ -1,0 +1,31 @@
+// Where lyrics go on the screen. Lines take the four text rows in turn, and each is centered.
+import ./font { tiles_across, tiles_down }
+import ./screen { Area, Column, Pixels, Row }
+import ./song { Song }
+
+pub const text_rows = 4
+
+// A line's text, and the tiles that it covers.
+pub data Place { text: Str, area: Area }
+
+pub fn place(song: Song, line_index: Size) -> Place {
+  text = song.lines[line_index].text
+  width = text.size * tiles_across
+  left = (screen.columns - width) / 2
+  top = 1 + line_index % text_rows * (tiles_down + 1)
+  Place { text, area: Area { left, top, right: left + width - 1, bottom: top + tiles_down - 1 } }
+}
+
+pub fn Place.area_of(self, syllable: song.Syllable) -> Area {
+  Area {
+    ..@area,
+    left: @area.left + syllable.first * tiles_across,
+    right: @area.left + syllable.after * tiles_across - 1,
+  }
+}
+
+// The pixels that belong in one tile of the line's area.
+pub fn Place.pixels(self, column: Column, row: Row) -> Pixels {
+  across = column - @area.left
+  font.tile(@text[across / tiles_across], across % tiles_across, row - @area.top)
+}

@@ -1,0 +1,116 @@
+// Decides which sector carries each command, by earliest deadline.
+//
+// A line is drawn while it's hidden, shown, highlighted a syllable at a time, and hidden again.
+// Each of those jobs has a window of sectors. Jobs are taken in order of deadline, and each command
+// goes in the first sector of its window that has room. All commands are the same size, so if that
+// misses a deadline, so would any other order.
+//
+// Nothing else keeps jobs in order. Where one has to follow another, it's listed later, and neither
+// end of its window is earlier, so it's placed second and can't find room before the first.
+import ./channel { Channel, Window }
+import ./layout { Place, text_rows }
+import ./screen { Command }
+import ./sector { Allowance }
+import ./song { Line, Song, Syllable }
+import ./timeline { SectorCount, sectors_per_second }
+
+// Unless its notice is longer, a line waits hidden until it's this near, in lines and in time.
+const preview_lines = 2
+const preview_time = 6 * sectors_per_second
+
+// A finished line is gone within this time, even if nothing needs its row.
+const hide_time = sectors_per_second / 2
+
+// `notice` is how many sectors before its first highlight a line has to be in view.
+pub data Settings { allowance: Allowance, notice: SectorCount }
+
+pub type Task = draw | show | highlight(Syllable) | hide
+pub data Job { line_index: Size, task: Task, window: Window }
+
+// The first job that missed its deadline, and how many commands it needed and found room for.
+pub data CannotFit { job: Job, needed: Size, room: Size }
+
+pub fn plan(song: Song, settings: Settings) -> Channel {
+  var channel = Channel(settings.allowance, song.sector_count)
+  for job in jobs_by_deadline(song, settings.notice) {
+    commands = commands_for(job.task, layout.place(song, job.line_index))
+    for sent, command in commands {
+      if channel.send(command, job.window) is none {
+        fail CannotFit { job, needed: commands.size, room: sent }
+      }
+    }
+  }
+
+  channel
+}
+
+fn jobs_by_deadline(song: Song, notice: SectorCount) -> List<Job> {
+  var jobs = List<Job>()
+  for line_index, line in song.lines {
+    drawing = draw_window(song, line_index, notice)
+    jobs.push(Job { line_index, task: :draw, window: drawing })
+    jobs.push(Job { line_index, task: :show, window: show_window(song, line_index, drawing) })
+    for syllable in line.syllables {
+      window = Window { release: syllable.start, deadline: syllable.start }
+      jobs.push(Job { line_index, task: :highlight(syllable), window })
+    }
+
+    jobs.push(Job { line_index, task: :hide, window: hide_window(song, line_index, notice) })
+  }
+
+  jobs.sort_by_int(job => job.window.deadline)  // Ties have to stay in the order above.
+  jobs
+}
+
+fn draw_window(song: Song, index: Size, notice: SectorCount) -> Window {
+  release = if song.lines.get(index - text_rows) is some(occupant) { finish(occupant) } else { 0 }
+  Window { release, deadline: song.lines[index].start() - notice }
+}
+
+fn show_window(song: Song, index: Size, drawing: Window) -> Window {
+  var wanted = song.lines[index].start() - preview_time
+  if song.lines.get(index - preview_lines) is some(earlier) {
+    wanted = max(wanted, earlier.start())
+  }
+
+  Window { ..drawing, release: max(drawing.release, min(wanted, drawing.deadline)) }
+}
+
+fn hide_window(song: Song, index: Size, notice: SectorCount) -> Window {
+  release = finish(song.lines[index])
+  var deadline = release + hide_time
+  if song.lines.get(index + text_rows) is some(successor) {
+    // If the row's next line is due before this one is finished, it's that line that cannot fit.
+    deadline = min(deadline, max(successor.start() - notice, release))
+  }
+
+  Window { release, deadline }
+}
+
+// The first sector in which a line may be hidden. That's its own last one, if no highlight starts
+// there, because the sector after may have room only for the next line's first highlight.
+fn finish(line: Line) -> Size {
+  last = line.last_syllable()
+  max(last.end - 1, last.start + 1)
+}
+
+fn commands_for(task: Task, place: Place) -> List<Command> {
+  match task {
+    :draw => tile_commands(place)
+    :show => [:color(place.area, :waiting)]
+    :highlight(syllable) => [:color(place.area_of(syllable), :singing)]
+    :hide => [:color(place.area, :hidden)]
+  }
+}
+
+// Blank tiles are sent too, so a line never depends on what the memory held before.
+fn tile_commands(place: Place) -> List<Command> {
+  var commands = List<Command>()
+  for column in place.area.left..=place.area.right {
+    for row in place.area.top..=place.area.bottom {
+      commands.push(:tile(column, row, place.pixels(column, row)))
+    }
+  }
+
+  commands
+}
