@@ -63,8 +63,16 @@ fn jobs_by_deadline(song: Song, notice: SectorCount) -> List<Job> {
 }
 
 fn draw_window(song: Song, index: Size, notice: SectorCount) -> Window {
-  release = if song.lines.get(index - text_rows) is some(occupant) { finish(occupant) } else { 0 }
-  Window { release, deadline: song.lines[index].start() - notice }
+  line = song.lines[index]
+  var release = 0
+  if song.lines.get(index - text_rows) is some(occupant) { release = finish(occupant) }
+
+  // A player that restarts at the mark before the line has to receive all of it.
+  if song.marks.get(marks_before(song, line) - 1) is some(mark) {
+    release = max(release, mark.entry())
+  }
+
+  Window { release, deadline: line.start() - notice }
 }
 
 fn show_window(song: Song, index: Size, drawing: Window) -> Window {
@@ -77,14 +85,21 @@ fn show_window(song: Song, index: Size, drawing: Window) -> Window {
 }
 
 fn hide_window(song: Song, index: Size, notice: SectorCount) -> Window {
-  release = finish(song.lines[index])
+  line = song.lines[index]
+  release = finish(line)
   var deadline = release + hide_time
   if song.lines.get(index + text_rows) is some(successor) {
     // If the row's next line is due before this one is finished, it's that line that cannot fit.
     deadline = min(deadline, max(successor.start() - notice, release))
   }
 
+  // A player that restarts at the next mark may never have received the line.
+  if song.marks.get(marks_before(song, line)) is some(mark) { deadline = min(deadline, mark.start) }
   Window { release, deadline }
+}
+
+fn marks_before(song: Song, line: Line) -> Size {
+  song.marks.partition_point(mark => mark.start <= line.start())
 }
 
 // The first sector in which a line may be hidden. That's its own last one, if no highlight starts

@@ -3,10 +3,15 @@ import ./screen { Screen }
 
 type Notice = Int where 1 <= it <= 40
 
-// What a viewer reads after each sector.
-fn watch(channel: Channel) -> List<List<Reading>> {
-  var memory = Screen(), view = read_screen(Screen()), views = List<List<Reading>>()
-  for commands in channel.sectors {
+// What a viewer reads after each sector from `start` on. The four seconds before that aren't shown.
+fn watch(channel: Channel, start: Size = 0) -> List<List<Reading>> {
+  var memory = Screen()
+  for commands in channel.sectors[max(start - 200, 0)..start] {
+    for command in commands { memory.apply(command) }
+  }
+
+  var view = read_screen(memory), views = List<List<Reading>>()
+  for commands in channel.sectors[start..] {
     for command in commands { memory.apply(command) }
     if not commands.is_empty() { view = read_screen(memory) }
     views.push(view)
@@ -105,4 +110,37 @@ test "a line that's drawn early stays hidden until it's near" {
   channel = plan(tune, Settings { allowance: 8, notice: 25 })
   expect channel.sectors[0].size == 8
   expect watch(channel).find_where(view => view[0].text == "la") == 200
+}
+
+test "from any mark to the end, a viewer reads what they would have read anyway" (
+  seed: u64,
+  allowance: Allowance,
+  notice: Notice,
+) {
+  tune = song.parse(made_up_song(seed))
+  channel = plan(tune, Settings { allowance, notice }) catch _ { return }
+  straight = watch(channel)
+  for mark in tune.marks { expect watch(channel, mark.start) == straight[mark.start..] }
+}
+
+test "the widest line can follow a mark with no pause, at the smallest allowance" {
+  source = "notes r:300 C4:300\nwords la\nmark chorus\nnotes C4\nwords {"o".repeat(40)}"
+  expect misfit(source, 1, notice: 25) is none
+}
+
+test "a line after a mark can't be drawn before the run-in" {
+  expect misfit("notes r:999\nnotes C4\nwords la", 1, notice: 193) is none
+  expect misfit("notes r:999\nmark a\nnotes C4\nwords la", 1, notice: 192) is none
+  expect misfit("notes r:999\nmark a\nnotes C4\nwords la", 1, notice: 193) == "la"
+}
+
+test "the made-up songs include plenty that fit, and plenty that don't" {
+  var fitted = 0
+  for seed in 0..100 {
+    tune = song.parse(made_up_song(u64(seed)))
+    _ = plan(tune, Settings { allowance: 1 + seed % 8, notice: 25 }) catch _ { continue }
+    fitted += 1
+  }
+
+  expect 30 <= fitted <= 80
 }
