@@ -9,7 +9,7 @@
 // end of its window is earlier, so it's placed second and can't find room before the first.
 import ./channel { Channel, Window }
 import ./layout { Place, text_rows }
-import ./screen { Command }
+import ./screen { Area, Command }
 import ./sector { Allowance }
 import ./song { Line, Song, Syllable }
 import ./timeline { SectorCount, sectors_per_second }
@@ -41,8 +41,27 @@ pub fn plan(song: Song, settings: Settings) -> Channel {
     }
   }
 
+  for index, line in song.lines { add_sweep(edit channel, line, layout.place(song, index)) }
   channel
 }
+
+// Sweeps the sung color across each syllable while it's held. This only takes room that's left
+// over. Each step colors from the start of the line, so it makes up for any that found no room.
+fn add_sweep(edit channel: Channel, line: Line, place: Place) {
+  var swept = place.area.left - 1
+  for syllable in line.syllables {
+    area = place.area_of(syllable)
+    steps = min(syllable.end, finish(line)) - syllable.start - 1
+    for step in 1..=steps {
+      right = area.left - 1 + ((area.right - area.left + 1) * step).ceil_div(steps)
+      if right <= swept { continue }
+      command = Command.color(Area { ..place.area, right }, :sung)
+      if channel.send(command, exactly(syllable.start + step)) is not none { swept = right }
+    }
+  }
+}
+
+fn exactly(sector: Size) -> Window { Window { release: sector, deadline: sector } }
 
 fn jobs_by_deadline(song: Song, notice: SectorCount) -> List<Job> {
   var jobs = List<Job>()
@@ -51,8 +70,7 @@ fn jobs_by_deadline(song: Song, notice: SectorCount) -> List<Job> {
     jobs.push(Job { line_index, task: :draw, window: drawing })
     jobs.push(Job { line_index, task: :show, window: show_window(song, line_index, drawing) })
     for syllable in line.syllables {
-      window = Window { release: syllable.start, deadline: syllable.start }
-      jobs.push(Job { line_index, task: :highlight(syllable), window })
+      jobs.push(Job { line_index, task: :highlight(syllable), window: exactly(syllable.start) })
     }
 
     jobs.push(Job { line_index, task: :hide, window: hide_window(song, line_index, notice) })

@@ -144,3 +144,17 @@ test "the made-up songs include plenty that fit, and plenty that don't" {
 
   expect 30 <= fitted <= 80
 }
+
+test "the sung color sweeps across a held syllable" {
+  tune = song.parse("tempo 3000\nnotes r:20 C4:9 C4:9\nwords la-a")
+  views = watch(plan(tune, Settings { allowance: 1, notice: 1 }))
+  swept = views[20..31].map(view => view[0].inks.count(ink => ink == :sung))
+  expect swept == [0, 1, 1, 2, 2, 3, 3, 4, 4, 4, 5]
+}
+
+test "the sweep gives way to drawing, and then catches up" {
+  tune = song.parse("tempo 3000\nnotes r:9 C4:10\nwords la\nnotes C4\nwords o")
+  views = watch(plan(tune, Settings { allowance: 1, notice: 1 }))
+  swept = views[9..17].map(view => view[0].inks.count(ink => ink == :sung))
+  expect swept == [0, 0, 0, 0, 0, 0, 3, 4]
+}
