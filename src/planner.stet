@@ -9,6 +9,7 @@
 // end of its window is earlier, so it's placed second and can't find room before the first.
 import ./channel { Channel, Window }
 import ./layout { Place, text_rows }
+import ./rehearsal
 import ./screen { Area, Command }
 import ./sector { Allowance }
 import ./song { Line, Song, Syllable }
@@ -31,6 +32,12 @@ pub data Job { line_index: Size, task: Task, window: Window }
 pub data CannotFit { job: Job, needed: Size, room: Size }
 
 pub fn plan(song: Song, settings: Settings) -> Channel {
+  claim if succeeds {
+    result.allowance == settings.allowance
+      and rehearsal.highlights_are_ready(song, result.sectors)
+      and rehearsal.restarts_match(song, result.sectors)
+  }
+
   var channel = Channel(settings.allowance, song.sector_count)
   for job in jobs_by_deadline(song, settings.notice) {
     commands = commands_for(job.task, layout.place(song, job.line_index))
@@ -42,6 +49,9 @@ pub fn plan(song: Song, settings: Settings) -> Channel {
   }
 
   for index, line in song.lines { add_sweep(edit channel, line, layout.place(song, index)) }
+
+  if not rehearsal.highlights_are_ready(song, channel.sectors) { panic("a syllable isn't ready") }
+  if not rehearsal.restarts_match(song, channel.sectors) { panic("a restart changes the picture") }
   channel
 }
 

@@ -22,7 +22,17 @@ pub data Tile { pixels: Pixels = 0, ink: Ink = :hidden }
 pub data Area { left: Column, top: Row, right: Column, bottom: Row }
   where left <= right, top <= bottom
 
+pub const whole = Area { left: 0, top: 0, right: columns - 1, bottom: rows - 1 }
+
 pub type Command = tile(column: Column, row: Row, pixels: Pixels) | color(area: Area, ink: Ink)
+
+// The tiles that the command may change.
+pub fn Command.area(self) -> Area {
+  match self {
+    :tile(column, row, _) => Area { left: column, top: row, right: column, bottom: row }
+    :color(area, _) => area
+  }
+}
 
 pub type Screen { tiles: [[Tile; columns]; rows] }
 
