@@ -4,9 +4,10 @@ must not panic
 pub const sample_rate = 22_050
 pub const sectors_per_second = 50
 pub const samples_per_sector = sample_rate / sectors_per_second
+pub const sector_time = 1s / sectors_per_second
 
-pub const max_minutes = 80
-pub const max_sectors = max_minutes * 60 * sectors_per_second
+// A disc holds 80 minutes.
+pub const max_sectors = 80 * 60 * sectors_per_second
 
 pub type SectorNumber = Int where 0 <= it < max_sectors
 pub type SectorCount = Int where 1 <= it <= max_sectors

@@ -1,0 +1,42 @@
+// Tells a song's author why a line cannot fit, and what would help.
+import ./planner { CannotFit, Settings, Task }
+import ./sector { Allowance }
+import ./song { Mistake, Song }
+import ./timeline { time_text }
+
+pub fn explain(song: Song, settings: Settings, missed: CannotFit) -> Mistake {
+  line = song.lines[missed.job.line_index]
+  window = missed.job.window
+  from = time_text(window.release)
+  reason = if window.deadline < window.release {
+    "it's sung at {time_text(line.start())} and can't be drawn until {from}, which is too little notice"
+  } else {
+    "{action(missed.job.task)} takes {missed.needed.with_noun("command", "commands")}, and there's "
+      + "room for {missed.room} from {from} to {time_text(window.deadline)}"
+  }
+
+  advice = if smallest_allowance(song, settings) is some(allowance) {
+    "The song would fit with --allowance {allowance}"
+  } else {
+    "No allowance fits the whole song: add a rest before this line, or lower --notice"
+  }
+
+  Mistake { line_number: line.number, message: "\"{line.text}\" cannot fit: {reason}. {advice}." }
+}
+
+table action(task: Task) -> Str {
+  :draw         => "drawing it"
+  :show         => "showing it"
+  :highlight(_) => "highlighting it"
+  :hide         => "hiding it"
+}
+
+// The smallest allowance above the one that failed at which the whole song fits.
+fn smallest_allowance(song: Song, failed: Settings) -> Allowance? {
+  for allowance in failed.allowance + 1..=sector.max_allowance {
+    _ = planner.plan(song, Settings { ..failed, allowance }) catch CannotFit(_) { continue }
+    return allowance
+  }
+
+  none
+}
