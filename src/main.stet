@@ -3,48 +3,70 @@
 import cli
 import io
 import system
+import ./contents
 import ./disc
 import ./misfit
 import ./planner
+import ./player { Playback }
 import ./sector
 import ./song
 import ./timeline
+import ./wav
 
 // Packs a song onto a karaoke disc, and plays it back.
 type Action =
   | pack(song: cli.File, disc: cli.File, Pack)  // plan a song's lyrics, and write its disc
+  | play(disc: cli.File, Play)                  // play a disc, and record its sound or its pictures
 
 data Pack {
   allowance: sector.Allowance = 2,  // how many commands a sector has room for
   notice: Notice = 500ms,           // how long a line has to be in view before it's sung
 }
 
+data Play {
+  audio: cli.File,  // the WAV file to write
+  from: Text?,      // the mark to restart at
+}
+
 type Notice = Duration where 0s < it <= 80m, "has to be above 0, and at most 80m"
 
 Action is cli.Cli
 Pack is cli.Cli
+Play is cli.Cli { from as "--from MARK" }
 
-// A request that can't be met, though the command line and the files could be read.
-type Refusal { exit_code: u8, message: Text }
+// A command line that's well formed, but asks for something impossible.
+type BadRequest { message: Text }
 
 fn main() -> u8 {
   action = cli.read<Action>("singalong") catch e { return cli.report(e) }
-  run(action) catch e {
-    return match e {
-      Refusal(refusal) =>
-        io.report(refusal.exit_code, "singalong: {system.unquoted_line(refusal.message)}")
-      io.Error(reason) => io.report(2, "singalong: {reason}")
+  input = action.input_name()
+  run(action) catch failure {
+    return match failure {
+      song.Mistake(mistake) => report(1, "{input}:{mistake.line_number}: {mistake.message}")
+      contents.Damage(damage) => report(1, "{input}: {damage.message}")
+      disc.BadSector(bad) => report(1, "{input}: {bad.message()}")
+      BadRequest(request) => report(2, request.message)
+      io.Error(reason) => report(2, "{reason}")
     }
   }
 
   0
 }
 
+fn Action.input_name(self) -> Str {
+  match self {
+    :pack(input, _, _) | :play(input, _) => input.text()
+  }
+}
+
+fn report(exit_code: u8, message: Str) -> u8 {
+  io.report(exit_code, "singalong: {system.unquoted_line(message)}")
+}
+
 fn run(action: Action) {
   match action {
-    :pack(source, target, options) => pack(source, target, options) catch song.Mistake(e) {
-      fail Refusal { exit_code: 1, message: "{source.text()}:{e.line_number}: {e.message}" }
-    }
+    :pack(source, target, options) => pack(source, target, options)
+    :play(source, options) => play(source, options)
   }
 }
 
@@ -66,10 +88,22 @@ fn pack(source: cli.File, target: cli.File, options: Pack) {
   io.save_with(target.path(), add => disc.write(tune, channel, add))
 }
 
+fn play(source: cli.File, options: Play) {
+  require_different(source, options.audio)
+  opened = disc.open(source.path())
+  playback = Playback(opened, options.from.map(name => find_mark(opened.contents.marks, name)))
+  io.save_with(options.audio.path(), add => wav.record(playback, add))
+}
+
+fn find_mark(marks: [contents.Mark], name: Str) -> contents.Mark {
+  marks.first_where(mark => mark.name == name)
+    else fail BadRequest { message: "the disc has no mark named {name}" }
+}
+
 // Keeps one file from being written over another, even if neither exists yet.
 fn require_different(a: cli.File, b: cli.File) {
   is_same_path = io.is_within(a.path(), b.path()) and io.is_within(b.path(), a.path())
   if is_same_path or io.is_same_file(a.path(), b.path()) {
-    fail Refusal { exit_code: 2, message: "{a.text()} and {b.text()} are the same file" }
+    fail BadRequest { message: "{a.text()} and {b.text()} are the same file" }
   }
 }

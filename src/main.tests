@@ -65,3 +65,73 @@ test "whatever fails, a disc is the old one or the new one" with scenarios {
     check_all_or_nothing("pack a.song a.disc")
   })
 }
+
+fn with_packed_disc(scene: fn()) {
+  with_tool(() => {
+    expect run_command("pack a.song a.disc") == CommandResult {}
+    scene()
+  })
+}
+
+fn bytes_of(name: Str) -> List<u8> { read_file_bytes(name) else panic("the file wasn't written") }
+
+fn scratch_disc(offset: Size) {
+  var bytes = bytes_of("a.disc")
+  bytes[offset] ^= 0x10
+  write_file("a.disc", bytes)
+}
+
+test "the sound from a mark is the end of the whole sound" with scenarios {
+  with_packed_disc(() => {
+    expect run_command("play a.disc --audio whole.wav") == CommandResult {}
+    expect run_command("play a.disc --audio end.wav --from again") == CommandResult {}
+    whole = bytes_of("whole.wav")
+    expect whole.size == 44 + 150 * 882
+    expect whole[44..].find_where(byte => byte != 0) == 50 * 882 + 2
+    expect bytes_of("end.wav")[44..] == whole[44 + 80 * 882..]
+  })
+}
+
+test "a scratched sector is named, and nothing is recorded" with scenarios {
+  with_packed_disc(() => {
+    scratch_disc(50 + 149 * 909)
+    expect run_command("play a.disc --audio a.wav")
+      == refused(1, "a.disc: sector 149, at 0:02.98: its checksum is wrong")
+    expect read_file_bytes("a.wav") is none
+  })
+}
+
+test "a restart reads its four seconds of run-in, and nothing before" with scenarios {
+  (scratched, exit_code) = each((49, 0), (50, 1))
+  with_tool(() => {
+    write_file("a.song", "tempo 60\nnotes r:5\nmark late")
+    expect run_command("pack a.song a.disc") == CommandResult {}
+    scratch_disc(50 + scratched * 909)
+    expect run_command("play a.disc --audio a.wav --from late").exit_code == exit_code
+  })
+}
+
+test "play's other refusals" with scenarios {
+  with_packed_disc(() => {
+    expect run_command("play a.song --audio a.wav")
+      == refused(1, "a.song: it isn't a sing-along disc")
+    expect run_command("play a.disc --audio a.disc")
+      == refused(2, "a.disc and a.disc are the same file")
+    expect run_command("play a.disc --audio a.wav --from coda")
+      == refused(2, "the disc has no mark named coda")
+
+    whole = bytes_of("a.disc")
+    for bytes in [copy whole[..20], copy whole[..whole.size - 909], whole + [0]] {
+      write_file("a.disc", bytes)
+      expect run_command("play a.disc --audio a.wav")
+        == refused(1, "a.disc: its size isn't the one that its table of contents gives")
+    }
+  })
+}
+
+test "a disc that's packed again during a play is heard whole, old or new" with scenarios {
+  with_packed_disc(() => {
+    write_file("b.song", "notes D4:4")
+    scenarios.check_concurrent("pack b.song a.disc", "play a.disc --audio a.wav")
+  })
+}
