@@ -11,6 +11,7 @@ import ./player { Playback }
 import ./sector
 import ./song
 import ./timeline
+import ./video
 import ./wav
 
 // Packs a song onto a karaoke disc, and plays it back.
@@ -24,9 +25,11 @@ data Pack {
 }
 
 data Play {
-  audio: cli.File,  // the WAV file to write
-  from: Text?,      // the mark to restart at
-}
+  audio: cli.File?,   // the WAV file to write
+  video: cli.File?,   // the animated GIF to write
+  from: Text?,        // the mark to restart at
+  show_hidden: Bool,  // show hidden tiles dimly, to watch lines being prepared
+} where audio is not none or video is not none, "play needs --audio, --video or both"
 
 type Notice = Duration where 0s < it <= 80m, "has to be above 0, and at most 80m"
 
@@ -89,10 +92,18 @@ fn pack(source: cli.File, target: cli.File, options: Pack) {
 }
 
 fn play(source: cli.File, options: Play) {
-  require_different(source, options.audio)
+  if options.audio is some(sound) { require_different(source, sound) }
+  if options.video is some(pictures) {
+    require_different(source, pictures)
+    if options.audio is some(sound) { require_different(sound, pictures) }
+  }
+
   opened = disc.open(source.path())
   playback = Playback(opened, options.from.map(name => find_mark(opened.contents.marks, name)))
-  io.save_with(options.audio.path(), add => wav.record(playback, add))
+  if options.audio is some(sound) { io.save_with(sound.path(), add => wav.record(playback, add)) }
+  if options.video is some(pictures) {
+    io.save_with(pictures.path(), add => video.record(playback, options.show_hidden, add))
+  }
 }
 
 fn find_mark(marks: [contents.Mark], name: Str) -> contents.Mark {

@@ -95,9 +95,11 @@ test "the sound from a mark is the end of the whole sound" with scenarios {
 test "a scratched sector is named, and nothing is recorded" with scenarios {
   with_packed_disc(() => {
     scratch_disc(50 + 149 * 909)
-    expect run_command("play a.disc --audio a.wav")
-      == refused(1, "a.disc: sector 149, at 0:02.98: its checksum is wrong")
-    expect read_file_bytes("a.wav") is none
+    for option in ["--audio", "--video"] {
+      expect run_command("play a.disc {option} out")
+        == refused(1, "a.disc: sector 149, at 0:02.98: its checksum is wrong")
+      expect read_file_bytes("out") is none
+    }
   })
 }
 
@@ -117,6 +119,9 @@ test "play's other refusals" with scenarios {
       == refused(1, "a.song: it isn't a sing-along disc")
     expect run_command("play a.disc --audio a.disc")
       == refused(2, "a.disc and a.disc are the same file")
+    expect run_command("play a.disc --audio out --video ./out")
+      == refused(2, "out and ./out are the same file")
+    expect run_command("play a.disc").stderr.contains("play needs --audio, --video or both")
     expect run_command("play a.disc --audio a.wav --from coda")
       == refused(2, "the disc has no mark named coda")
 
