@@ -38,8 +38,24 @@ pub fn plan(song: Song, settings: Settings) -> Channel {
       and rehearsal.restarts_match(song, result.sectors)
   }
 
+  // The sweep is decoration. It's smooth if it gets its room first, but a song that can't afford
+  // that gives it only what's left over.
+  jobs = jobs_by_deadline(song, settings.notice)
   var channel = Channel(settings.allowance, song.sector_count)
-  for job in jobs_by_deadline(song, settings.notice) {
+  send_sweeps(edit channel, song)
+  send_jobs(edit channel, song, jobs) catch CannotFit(_) {
+    channel = Channel(settings.allowance, song.sector_count)
+    send_jobs(edit channel, song, jobs)
+    send_sweeps(edit channel, song)
+  }
+
+  if not rehearsal.highlights_are_ready(song, channel.sectors) { panic("a syllable isn't ready") }
+  if not rehearsal.restarts_match(song, channel.sectors) { panic("a restart changes the picture") }
+  channel
+}
+
+fn send_jobs(edit channel: Channel, song: Song, jobs: [Job]) {
+  for job in jobs {
     commands = commands_for(job.task, layout.place(song, job.line_index))
     for sent, command in commands {
       if channel.send(command, job.window) is none {
@@ -47,17 +63,15 @@ pub fn plan(song: Song, settings: Settings) -> Channel {
       }
     }
   }
-
-  for index, line in song.lines { add_sweep(edit channel, line, layout.place(song, index)) }
-
-  if not rehearsal.highlights_are_ready(song, channel.sectors) { panic("a syllable isn't ready") }
-  if not rehearsal.restarts_match(song, channel.sectors) { panic("a restart changes the picture") }
-  channel
 }
 
-// Sweeps the sung color across each syllable while it's held. This only takes room that's left
-// over. Each step colors from the start of the line, so it makes up for any that found no room.
-fn add_sweep(edit channel: Channel, line: Line, place: Place) {
+fn send_sweeps(edit channel: Channel, song: Song) {
+  for index, line in song.lines { send_sweep(edit channel, line, layout.place(song, index)) }
+}
+
+// Sweeps the sung color across each syllable while it's held. Each step colors from the start of
+// the line, so it makes up for any that found no room.
+fn send_sweep(edit channel: Channel, line: Line, place: Place) {
   var swept = place.area.left - 1
   for syllable in line.syllables {
     area = place.area_of(syllable)

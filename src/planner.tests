@@ -152,9 +152,10 @@ test "the sung color sweeps across a held syllable" {
   expect swept == [0, 1, 1, 2, 2, 3, 3, 4, 4, 4, 5]
 }
 
-test "the sweep gives way to drawing, and then catches up" {
-  tune = song.parse("tempo 3000\nnotes r:9 C4:10\nwords la\nnotes C4\nwords o")
+test "the sweep gives way to drawing only if it has to, and then catches up" {
+  (length, expected) = each((10, [0, 1, 1, 2, 2, 3, 3, 4]), (9, [0, 0, 0, 0, 0, 0, 4, 4]))
+  tune = song.parse("tempo 3000\nnotes r:9 C4:{length}\nwords la\nnotes C4\nwords o")
   views = watch(plan(tune, Settings { allowance: 1, notice: 1 }))
   swept = views[9..17].map(view => view[0].inks.count(ink => ink == :sung))
-  expect swept == [0, 0, 0, 0, 0, 0, 3, 4]
+  expect swept == expected
 }
