@@ -5,6 +5,7 @@ import io
 import system
 import ./contents
 import ./disc
+import ./listing
 import ./misfit
 import ./planner
 import ./player { Playback }
@@ -18,6 +19,7 @@ import ./wav
 type Action =
   | pack(song: cli.File, disc: cli.File, Pack)  // plan a song's lyrics, and write its disc
   | play(disc: cli.File, Play)                  // play a disc, and record its sound or its pictures
+  | info(disc: cli.File, Info)                  // check a disc, and list its marks and its load
 
 data Pack {
   allowance: sector.Allowance = 2,  // how many commands a sector has room for
@@ -31,11 +33,16 @@ data Play {
   show_hidden: Bool,  // show hidden tiles dimly, to watch lines being prepared
 } where audio is not none or video is not none, "play needs --audio, --video or both"
 
+data Info {
+  commands: Bool,  // list every command in the side channel instead
+}
+
 type Notice = Duration where 0s < it <= 80m, "has to be above 0, and at most 80m"
 
 Action is cli.Cli
 Pack is cli.Cli
 Play is cli.Cli { from as "--from MARK" }
+Info is cli.Cli
 
 // A command line that's well formed, but asks for something impossible.
 type BadRequest { message: Text }
@@ -58,7 +65,7 @@ fn main() -> u8 {
 
 fn Action.input_name(self) -> Str {
   match self {
-    :pack(input, _, _) | :play(input, _) => input.text()
+    :pack(input, _, _) | :play(input, _) | :info(input, _) => input.text()
   }
 }
 
@@ -70,6 +77,7 @@ fn run(action: Action) {
   match action {
     :pack(source, target, options) => pack(source, target, options)
     :play(source, options) => play(source, options)
+    :info(source, options) => info(source, options)
   }
 }
 
@@ -109,6 +117,13 @@ fn play(source: cli.File, options: Play) {
 fn find_mark(marks: [contents.Mark], name: Str) -> contents.Mark {
   marks.first_where(mark => mark.name == name)
     else fail BadRequest { message: "the disc has no mark named {name}" }
+}
+
+fn info(source: cli.File, options: Info) {
+  opened = disc.open(source.path())
+  io.with_stdout(add => {
+    if options.commands { listing.commands(opened, add) } else { add(listing.summary(opened)) }
+  })
 }
 
 // Keeps one file from being written over another, even if neither exists yet.

@@ -140,3 +140,32 @@ test "a disc that's packed again during a play is heard whole, old or new" with 
     scenarios.check_concurrent("pack b.song a.disc", "play a.disc --audio a.wav")
   })
 }
+
+test "info sums up a disc, or lists its commands" with scenarios {
+  with_tool(() => {
+    write_file("a.song", "tempo 3000\nnotes r:30\nmark go\nnotes C4:3\nwords '")
+    expect run_command("pack a.song a.disc") == CommandResult {}
+    expect run_command("info a.disc").stdout.lines() == [
+      "length     0:01.66 (83 sectors)",
+      "allowance  2",
+      "commands   4 tile and 4 color, in 166 slots",
+      "load       0 in 77 sectors",
+      "load       1 in 4 sectors",
+      "load       2 in 2 sectors",
+      "mark       0:00.60 go",
+    ]
+
+    listed = run_command("info a.disc --commands").stdout
+    expect listed.lines()[3..] == [
+      "0:00.02 tile 42,2 000000000000000",
+      "0:00.04 color 41,1 to 42,2 waiting",
+      "0:00.60 color 41,1 to 42,2 singing",
+      "0:00.62 color 41,1 to 42,2 sung",
+      "0:00.64 color 41,1 to 42,2 hidden",
+    ]
+
+    scratch_disc(50)
+    expect run_command("info a.disc")
+      == refused(1, "a.disc: sector 0, at 0:00.00: its checksum is wrong")
+  })
+}
