@@ -9,7 +9,7 @@ HIDDEN, WAITING, SINGING, SUNG = range(4)
 
 
 def run(*arguments):
-    subprocess.run([os.environ["PROGRAM"], *arguments], check=True)
+    subprocess.run([os.environ["PROGRAM"], *arguments], check=True, stdout=subprocess.DEVNULL)
 
 
 def read_sound(path):
