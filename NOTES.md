@@ -12,3 +12,16 @@
 5. I never see a half-drawn line, or the remains of an old one.
 6. My song isn't refused if some other order of its commands would have met every deadline.
 7. A damaged disc is reported. It's never played wrongly, and never crashes the player.
+
+## Other rules
+- A song's time is the disc's time. No silence is added at the start, and one second is added at the end.
+- Lines take the screen's four text rows in turn, and are centered. A line that's too wide is refused, not wrapped.
+- A line can't be drawn until the line four before it is finished, nor before the run-in of the last mark above it.
+- A drawn line stays hidden until it's at most two lines and six seconds away, unless `--notice` asks for more.
+- A line is hidden as its last note ends, or within half a second if the side channel is busy, and always by the next mark.
+- The sweep across a held syllable never gets a song refused. If the song can't afford a smooth one, all of its sweeps use only leftover room, and may jump or be left out.
+- `--notice` is rounded up to whole sectors.
+- Only the first line that cannot fit is named, along with the smallest allowance that fits the whole song, if there is one.
+- `--show-hidden` shows memory that a viewer never sees, so rule 3 doesn't cover it.
+- Damage is whatever a CRC-32 or an impossible value gives away. `play` stops at it and records nothing, but doesn't read or check sectors before its run-in. `info` checks them all.
+- Each output file is replaced whole or not at all. It can't be the input, the other output or a pipe, and a disc can't be read from a pipe.
