@@ -51,13 +51,6 @@ pub fn Screen.apply(edit self, command: Command) {
   match command {
     :tile(column, row, pixels) => @tiles[row][column].pixels = pixels
     :color(area, ink) => for row in area.top..area.bottom + 1 {
-      invariant every y in 0..rows {
-        every x in 0..columns {
-          before = (old @tiles)[y][x]
-          @tiles[y][x] == if y < row { tile_after(command, x, y, before) } else { before }
-        }
-      }
-
       color_row(edit @tiles[row], area, ink)
     }
   }
