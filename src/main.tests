@@ -35,6 +35,11 @@ test "a line that cannot fit is named, and no disc is written" with scenarios {
       `a.song:3: "Sing along" cannot fit: drawing it takes 40 commands, and there's room for 26 `
         + "from 0:00.00 to 0:00.50. The song would fit with --allowance 2.",
     )
+    expect run_command("pack a.song a.disc --notice 620ms") == refused(
+      1,
+      `a.song:3: "Sing along" cannot fit: showing it takes 1 command, and there's room for 0 `
+        + "from 0:00.00 to 0:00.38. The song would fit with --allowance 3.",
+    )
     expect run_command("pack a.song a.disc --notice 1001ms") == refused(
       1,
       `a.song:3: "Sing along" cannot fit: it's sung at 0:01.00 and can't be drawn until 0:00.00, `
@@ -124,6 +129,10 @@ test "play's other refusals" with scenarios {
     expect run_command("play a.disc").stderr.contains("play needs --audio, --video or both")
     expect run_command("play a.disc --audio a.wav --from coda")
       == refused(2, "the disc has no mark named coda")
+
+    write_file("empty", "")
+    expect run_command("play empty --audio a.wav")
+      == refused(1, "empty: it isn't a sing-along disc")
 
     whole = bytes_of("a.disc")
     for bytes in [copy whole[..20], copy whole[..whole.size - 909], whole + [0]] {

@@ -9,7 +9,8 @@ pub fn explain(song: Song, settings: Settings, missed: CannotFit) -> Mistake {
   window = missed.job.window
   from = time_text(window.release)
   reason = if window.deadline < window.release {
-    "it's sung at {time_text(line.start())} and can't be drawn until {from}, which is too little notice"
+    "it's sung at {time_text(line.start())} and can't be drawn until {from}, "
+      + "which is too little notice"
   } else {
     "{action(missed.job.task)} takes {missed.needed.with_noun("command", "commands")}, and there's "
       + "room for {missed.room} from {from} to {time_text(window.deadline)}"

@@ -28,6 +28,11 @@ pub type Command = tile(column: Column, row: Row, pixels: Pixels) | color(area: 
 
 // The tiles that the command may change.
 pub fn Command.area(self) -> Area {
+  claim every x: Column, y: Row, tile: Tile {
+    tile_after(self, x, y, tile) == tile
+      or (result.left <= x <= result.right and result.top <= y <= result.bottom)
+  }
+
   match self {
     :tile(column, row, _) => Area { left: column, top: row, right: column, bottom: row }
     :color(area, _) => area

@@ -62,3 +62,5 @@ test "a row holds forty letters" {
   expect mistake("notes C4\nwords {"o".repeat(41)}")
     == "2: \"{"o".repeat(41)}\" cannot fit: it has 41 letters, and a row holds 40"
 }
+
+expect parse([10, 0xff]) fails Mistake { line_number: 2, message: "the line isn't UTF-8" }

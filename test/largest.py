@@ -1,5 +1,5 @@
 #!/usr/bin/env python3
-"""Runs two full 80-minute discs through the built program: a crowded one, and a nearly empty one."""
+"""Runs two full 80-minute discs through the built program: one crowded, one nearly empty."""
 import os
 
 from recordings import read_images, read_sound, run
