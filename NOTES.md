@@ -3,6 +3,7 @@
 ## Open questions
 - May a player read anything before a restart point? If it may not, the screen has to be blank at every mark, and a chorus could never follow its verse without a pause. So it may: it starts with empty memory at most 4 seconds before the mark, and gives no sound or picture until the mark.
 - How long before its highlight does a singer need a syllable? The spec only says "before". The whole line is shown at least half a second ahead, and `--notice` changes that, down to one frame.
+- Should a line be shown a little early, if its song would otherwise be refused? Today it isn't, since it has to stay hidden until it's two lines away or its notice begins. So a quick line may have just one sector to be shown in. If that's full, as it can be at an allowance of 1, the song is refused, though it would fit with a slightly longer or shorter `--notice`. Rule 6 could be read as forbidding that.
 
 ## Rules that must always hold
 1. Every syllable is fully drawn and in view before its highlight begins. Otherwise no disc is made, and I'm told which line cannot fit.

@@ -1,29 +1,115 @@
 // Made-up songs, and a viewer who reads the screen, for the tests of several modules.
 import random
+import ./contents { Mark }
 import ./font
 import ./screen { Ink, Screen }
+import ./song { Line, Syllable }
+import ./timeline { SectorCount }
 
-// Returns a song file with a beat for each sector. Its pace ranges from leisurely to impossible.
-pub fn made_up_song(seed: u64) -> Text {
-  var rng = random.new(seed)
-  longest_note = 2 + rng.below(30)
-  longest_syllable = 1 + rng.below(7)
-  var source = "tempo 3000\nnotes r:{1 + rng.below(300)}\n"
-  for line in 0..1 + rng.below(14) {
-    if rng.below(3) == 0 { source.add("mark m{line}\n") }
-    if rng.below(6) == 0 { source.add("notes A4:{1 + rng.below(400)}\n") }
-    var notes = "notes", words = "words"
-    for at in 0..1 + rng.below(5) {
-      notes.add(" C{rng.below(9)}:{1 + rng.below(longest_note)}")
-      if rng.below(5) == 0 { notes.add(" r:{1 + rng.below(20)}/3") }
-      words.add(if at > 0 and rng.below(2) == 0 { "-" } else { " " })
-      for _ in 0..1 + rng.below(longest_syllable) { words.push_char(Char(u8(97 + rng.below(26)))) }
-    }
+// A notice in sectors. Most songs can afford a short one, and a long one outlasts both a mark's
+// run-in and a line's preview.
+pub type Notice = short(ShortNotice) | long(LongNotice)
+pub type ShortNotice = Int where 1 <= it <= 40
+pub type LongNotice = Int where 41 <= it <= 400
 
-    source.add("{notes}\n{words}\n")
+pub fn Notice.sectors(self) -> SectorCount {
+  match self {
+    :short(count) => count
+    :long(count) => count
+  }
+}
+
+// A song file, with the lines and marks that it means. They're worked out without the parser.
+pub type MadeUpSong {
+  pub readonly source: Text = "tempo 3000\n",
+  pub readonly lines: List<Line> = [],
+  pub readonly marks: List<Mark> = [],
+  rng: random.Rng,
+  samples: Size = 0,
+  samples_per_beat: Size = 441,
+}
+
+// A beat lasts a sector or two. The song's pace ranges from leisurely to impossible.
+pub fn made_up_song(seed: u64) -> MadeUpSong {
+  var made = MadeUpSong { rng: random.new(seed) }
+  longest_note = 1 + made.up_to(30)
+  longest_syllable = made.up_to(7)
+  longest_introduction = if made.one_in(2) { 100 } else { 600 }
+  made.add_interlude("r", made.up_to(longest_introduction))
+  for _ in 0..made.up_to(14) {
+    made.add_marks()
+    if made.one_in(5) { made.change_tempo() }
+    if made.one_in(6) { made.add_interlude("A4", made.up_to(400)) }
+    made.add_line(longest_note, longest_syllable)
   }
 
-  source
+  made.add_marks()
+  made
+}
+
+fn MadeUpSong.up_to(edit self, most: Int) -> Int { 1 + @rng.below(most) }
+fn MadeUpSong.one_in(edit self, odds: Int) -> Bool { @rng.below(odds) == 0 }
+fn MadeUpSong.sector(self) -> Size { @samples / 441 }
+
+// Returns a note or a rest that lasts some thirds of a beat, and moves the time past it.
+fn MadeUpSong.note(edit self, name: Str, thirds: Int) -> Text {
+  @samples += thirds * @samples_per_beat / 3
+  " {name}:{thirds}/3"
+}
+
+fn MadeUpSong.add_interlude(edit self, name: Str, beats: Int) {
+  note = @note(name, 3 * beats)
+  @source.add("notes{note}\n")
+}
+
+// At each of these tempos, a third of a beat is a whole number of samples.
+fn MadeUpSong.change_tempo(edit self) {
+  tempo = [1500, 2100, 2250, 3000][@rng.below(4)]
+  @samples_per_beat = 60 * 22_050 / tempo
+  @source.add("tempo {tempo}\n")
+}
+
+// Adds any number of marks, which may share a sector.
+fn MadeUpSong.add_marks(edit self) {
+  while @one_in(3) {
+    name = "m{@marks.size}"
+    @source.add("mark {name}\n")
+    @marks.push(Mark { name, start: @sector() })
+    if @one_in(4) { @add_interlude("r", @up_to(30)) }
+  }
+}
+
+const joiners = ascii_set("-_")
+
+fn MadeUpSong.add_line(edit self, longest_note: Int, longest_syllable: Int) {
+  var notes = "notes", words = "words ", text = "", syllables = List<Syllable>()
+  for left in reverse 0..@up_to(5) {
+    (first, start) = (text.size, @sector())
+    for _ in 0..@up_to(longest_syllable) { text.push_char(Char(u8(97 + @rng.below(26)))) }
+    words.add(text[first..])
+    notes.add(@note("C{@rng.below(9)}", 3 * @up_to(longest_note)))
+    while @one_in(6) {
+      if @one_in(3) { notes.add(@note("r", @up_to(20))) }
+      words.add(if @one_in(2) { " _" } else { "-_" })
+      notes.add(@note("G4", 3 * @up_to(longest_note)))
+    }
+
+    joint = if left == 0 { "" } else { @joint_after(words) }
+    if joint == "--" { text.push('-') }
+    syllables.push(Syllable { first, after: text.size, start, end: @sector() })
+    words.add(joint)
+    if left > 0 and words.trim_chars(joiners).ends_with(" ") { text.push(' ') }
+    if @one_in(5) { notes.add(@note("r", @up_to(20))) }
+  }
+
+  @source.add("{notes}\n{words}\n")
+  @lines.push(Line { number: @source.count("\n"), text, syllables })
+}
+
+// What comes between two syllables. A hyphen can't be shown after a hold.
+fn MadeUpSong.joint_after(edit self, words: Str) -> Text {
+  if @one_in(2) { return " " }
+  if @one_in(3) and not words.ends_with("_") { "--" } else { "-" }
 }
 
 // What can be read in one text row, and the ink of each column of tiles, of which a letter has two.

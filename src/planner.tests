@@ -1,7 +1,5 @@
-import ./helpers { Reading, made_up_song, read_screen }
+import ./helpers { Notice, Reading, made_up_song, read_screen }
 import ./screen { Screen }
-
-type Notice = Int where 1 <= it <= 40
 
 // What a viewer reads after each sector from `start` on. The four seconds before that aren't shown.
 fn watch(channel: Channel, start: Size = 0) -> List<List<Reading>> {
@@ -10,10 +8,10 @@ fn watch(channel: Channel, start: Size = 0) -> List<List<Reading>> {
     for command in commands { memory.apply(command) }
   }
 
-  var view = read_screen(memory), views = List<List<Reading>>()
+  var view = List<Reading>(), views = List<List<Reading>>()
   for commands in channel.sectors[start..] {
     for command in commands { memory.apply(command) }
-    if not commands.is_empty() { view = read_screen(memory) }
+    if views.is_empty() or not commands.is_empty() { view = read_screen(memory) }
     views.push(view)
   }
 
@@ -23,9 +21,10 @@ fn watch(channel: Channel, start: Size = 0) -> List<List<Reading>> {
 test "a singer sees whole lines in time, and each syllable lights up on its note" (
   seed: u64,
   allowance: Allowance,
-  notice: Notice,
+  asked: Notice,
 ) {
-  tune = song.parse(made_up_song(seed))
+  tune = song.parse(made_up_song(seed).source)
+  notice = asked.sectors()
   views = watch(plan(tune, Settings { allowance, notice }) catch _ { return })
   for index, line in tune.lines {
     last = line.last_syllable()
@@ -41,13 +40,71 @@ test "a singer sees whole lines in time, and each syllable lights up on its note
   }
 
   // Nothing else is ever in view.
-  for now, view in views {
-    for reading in view {
-      expect reading.text == "" or tune.lines.any(line => {
-        line.text == reading.text and line.start() - 300 <= now < line.last_syllable().end + 25
-      })
+  for row in 0..4 {
+    var allowed = List.filled(views.size, List<Text>())
+    for index in row..tune.lines.size by 4 {
+      (from, until) = longest_stay(tune, index, notice)
+      for now in max(from, 0)..until { allowed[now].push(tune.lines[index].text) }
+    }
+
+    for now, view in views {
+      expect view[row].text == "" or allowed[now].has(view[row].text)
     }
   }
+}
+
+// The first sector in which a line may be in view, and the one by which it has to be gone.
+fn longest_stay(tune: Song, index: Size, notice: Int) -> (Int, Int) {
+  line = tune.lines[index]
+  last = line.last_syllable()
+  near = max(line.start() - 300, tune.lines.get(index - 2)?.start() else 0)
+  gone = max(last.end - 1, last.start + 1) + 25
+  next_mark = tune.marks.first_where(mark => mark.start > line.start())
+  (min(near, line.start() - notice), min(gone, next_mark?.start else gone))
+}
+
+// The jobs that NOTES.md asks for, in order of deadline. This uses none of the planner's functions
+// or constants, so that a window that's too narrow there isn't too narrow here.
+fn jobs_by_the_rules(tune: Song, notice: Int) -> List<Job> {
+  starts = tune.lines.map(line => line.syllables[0].start)
+  finishes = tune.lines.map(line => {
+    line.syllables.map(sung => max(sung.end - 1, sung.start + 1)).max() else panic("an empty line")
+  })
+
+  var jobs = List<Job>()
+  for line_index, line in tune.lines {
+    (start, finished) = (starts[line_index], finishes[line_index])
+    due = start - notice
+    var drawable = 0, near = start - 300, gone = finished + 25
+    for other in 0..tune.lines.size {
+      if other <= line_index - 4 { drawable = max(drawable, finishes[other]) }
+      if other <= line_index - 2 { near = max(near, starts[other]) }
+      if other == line_index + 4 { gone = min(gone, max(starts[other] - notice, finished)) }
+    }
+
+    for mark in tune.marks {
+      if mark.start <= start { drawable = max(drawable, mark.start - 200) }
+      if mark.start > start { gone = min(gone, mark.start) }
+    }
+
+    var tasks: List<(Task, Int, Int)> = [(:draw, drawable, due)]
+    tasks.push((:show, max(drawable, min(near, due)), due))
+    for sung in line.syllables { tasks.push((:highlight(sung), sung.start, sung.start)) }
+    tasks.push((:hide, finished, gone))
+    for (task, release, deadline) in tasks {
+      jobs.push(Job { line_index, task, window: Window { release, deadline } })
+    }
+  }
+
+  jobs.sorted_by(job => job.window.deadline)
+}
+
+test "each job may use every sector that the rules allow it, and no other" (
+  seed: u64,
+  asked: Notice,
+) {
+  tune = song.parse(made_up_song(seed).source)
+  expect jobs_by_deadline(tune, asked.sectors()) == jobs_by_the_rules(tune, asked.sectors())
 }
 
 // By Hall's theorem, jobs fit in some order unless a stretch of sectors wholly contains the windows
@@ -67,10 +124,11 @@ fn fit_in_some_order(tune: Song, jobs: [Job], allowance: Int) -> Bool {
 test "a song is refused only if no order fits, and at the first job that's too much" (
   seed: u64,
   allowance: Allowance,
-  notice: Notice,
+  asked: Notice,
 ) {
-  tune = song.parse(made_up_song(seed))
-  jobs = jobs_by_deadline(tune, notice)
+  tune = song.parse(made_up_song(seed).source)
+  notice = asked.sectors()
+  jobs = jobs_by_the_rules(tune, notice)
   _ = plan(tune, Settings { allowance, notice }) catch missed {
     at = jobs.find(missed.job) else panic("the job isn't one of the song's")
     expect fit_in_some_order(tune, jobs[..at], allowance)
@@ -105,6 +163,31 @@ test "four quick lines are prepared ahead, but a fifth has no row" {
   expect misfit(four + "notes C4\nwords e", 8, notice: 10) == "e"
 }
 
+test "a fifth line is drawn from the very sector in which the first is finished" {
+  // The first is finished in sector 108, which holds its hiding, four tiles and a showing.
+  five =
+    "notes r:99\n" + ["a", "b", "c", "d", "e"].map(word => "notes C4:10\nwords {word}\n").join("")
+  expect misfit(five, 6, notice: 31) is none
+  expect misfit(five, 5, notice: 31) == "e"
+  expect misfit(five, 8, notice: 32) == "e"
+}
+
+test "a line stays hidden until it's two lines away, unless its notice is longer" {
+  (notice, expected) = each((25, [0, 1, 150, 200]), (101, [0, 1, 149, 199]))
+  lines = ["a", "b", "c", "d"].map(word => "notes C4\nwords {word}\n").join("")
+  views = watch(plan(song.parse("tempo 60\nnotes r:3\n{lines}"), Settings { allowance: 8, notice }))
+  for row, shown in expected {
+    expect views.find_where(view => view[row].text != "") == shown
+  }
+}
+
+// NOTES.md asks whether this should be so.
+test "a line isn't shown early just because the one sector that's left for that is full" {
+  three = "notes r:99\n" + ["a", "b", "c"].map(word => "notes C4:10\nwords {word}\n").join("")
+  expect misfit(three, 1, notice: 20) == "c"
+  expect misfit(three, 1, notice: each(19, 21)) is none
+}
+
 test "a line that's drawn early stays hidden until it's near" {
   tune = song.parse("tempo 60\nnotes r:10 C4\nwords la")
   channel = plan(tune, Settings { allowance: 8, notice: 25 })
@@ -115,10 +198,18 @@ test "a line that's drawn early stays hidden until it's near" {
 test "from any mark to the end, a viewer reads what they would have read anyway" (
   seed: u64,
   allowance: Allowance,
-  notice: Notice,
+  asked: Notice,
 ) {
-  tune = song.parse(made_up_song(seed))
+  tune = song.parse(made_up_song(seed).source)
+  notice = asked.sectors()
   channel = plan(tune, Settings { allowance, notice }) catch _ { return }
+  straight = watch(channel)
+  for mark in tune.marks { expect watch(channel, mark.start) == straight[mark.start..] }
+}
+
+test "a line that's highlighted in the run-in, but was drawn before it, is never seen" {
+  tune = song.parse(made_up_song(18).source)
+  channel = plan(tune, Settings { allowance: 3, notice: 1 })
   straight = watch(channel)
   for mark in tune.marks { expect watch(channel, mark.start) == straight[mark.start..] }
 }
@@ -137,12 +228,31 @@ test "a line after a mark can't be drawn before the run-in" {
 test "the made-up songs include plenty that fit, and plenty that don't" {
   var fitted = 0
   for seed in 0..100 {
-    tune = song.parse(made_up_song(u64(seed)))
+    tune = song.parse(made_up_song(u64(seed)).source)
     _ = plan(tune, Settings { allowance: 1 + seed % 8, notice: 25 }) catch _ { continue }
     fitted += 1
   }
 
   expect 30 <= fitted <= 80
+}
+
+test "the made-up songs that fit include every awkward case, even with a long notice" {
+  notice = each(25, 60)
+  var seen = Set<Text>()
+  for seed in 0..100 {
+    made = made_up_song(u64(seed))
+    _ = plan(song.parse(made.source), Settings { allowance: 8, notice }) catch _ { continue }
+    for part in [" _", "-_", "--", "tempo 2100"] {
+      if made.source.contains(part) { seen.add(part) }
+    }
+
+    for at, mark in made.marks {
+      if made.marks.get(at + 1)?.start == mark.start { seen.add("shared sector") }
+      if made.lines.all(line => line.start() < mark.start) { seen.add("last mark") }
+    }
+  }
+
+  expect seen.keys().sorted() == [" _", "--", "-_", "last mark", "shared sector", "tempo 2100"]
 }
 
 test "the sung color sweeps across a held syllable" {

@@ -1,3 +1,5 @@
+import ./helpers { made_up_song }
+
 test "a song with every kind of line" {
   song = parse("""
     # A comment.
@@ -25,6 +27,12 @@ test "a song with every kind of line" {
       ],
     },
   ]
+}
+
+test "a made-up song reads as the lines and marks that it was made from" (seed: u64) {
+  made = made_up_song(seed)
+  song = parse(made.source)
+  expect song.lines == made.lines and song.marks == made.marks
 }
 
 test "two hyphens show as one, and a hold shows as nothing" {
