@@ -26,6 +26,16 @@ pub type Melody {
   pub beats_per_minute: Positive = 120,
   length: Ticks = 0,
 }
+  // Notes follow each other, and each lasts at least a sector.
+  claim are_in_order(@notes)
+  claim every note in @notes { note.end <= sample_at(@length) }
+
+pub spec fn are_in_order(notes: [Note]) -> Bool {
+  every at, note in notes {
+    note.start + timeline.samples_per_sector <= note.end
+      and every earlier in 0..at { notes[earlier].end <= note.start }
+  }
+}
 
 pub table Problem | message: Str {
   bad_pitch       | "isn't a note, such as C4, F#3 or Bb5, or r for a rest"
@@ -43,6 +53,12 @@ pub fn Melody.end_sector(self) -> timeline.SectorNumber {
 
 // Adds a note or a rest, such as "C4", "F#3:2" or "r:1/2".
 pub fn Melody.add(edit self, word: Str) {
+  claim @end_sector() >= (old self).end_sector()
+  claim (old @notes).is_prefix_of(@notes)
+  claim every at in old @notes.size..@notes.size {
+    @notes[at].start / timeline.samples_per_sector >= (old self).end_sector()
+  }
+
   (name, beats) = word.cut(':')
   pitch = parse_pitch(name)
   if pitch is none and name != "r" { fail Problem.bad_pitch }

@@ -139,6 +139,18 @@ test "a song is refused only if no order fits, and at the first job that's too m
   expect fit_in_some_order(tune, jobs, allowance)
 }
 
+test "any Song is planned or refused, and never makes the planner panic" (
+  tune: Song,
+  settings: Settings,
+) {
+  channel = plan(tune, settings) catch missed {
+    expect missed.job.line_index < tune.lines.size and missed.room < missed.needed
+    return
+  }
+
+  expect channel.sectors.size == tune.sector_count
+}
+
 // Plans a song that has a beat for each sector, and returns the line that cannot fit.
 fn misfit(source: Str, allowance: Allowance, notice: SectorCount = 1) -> Text? {
   tune = song.parse("tempo 3000\n{source}")

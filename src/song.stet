@@ -12,13 +12,55 @@ pub data Syllable { first: Size, after: Size, start: Size, end: Size }
 
 // `number` is the line's number in the song file.
 pub data Line { number: Size, text: Text, syllables: List<Syllable> }
-  where 1 <= text.size <= max_letters, syllables.size > 0
+  where 1 <= text.size <= max_letters,
+    syllables.size > 0,
+    text.bytes.all(byte => font.Letter.of(byte) is not none),
+    syllables.all(syllable => syllable.after <= text.size)
 
 pub fn Line.start(self) -> Size { @syllables[0].start }
+pub fn Line.end(self) -> Size { @last_syllable().end }
 pub fn Line.last_syllable(self) -> Syllable { @syllables[@syllables.size - 1] }
 
-// Each list is in order of time. Lines don't overlap, and no mark is inside one.
-pub data Song { notes: List<Note>, lines: List<Line>, marks: List<Mark>, sector_count: SectorCount }
+pub type Song {
+  pub readonly notes: List<Note>,
+  pub readonly lines: List<Line>,
+  pub readonly marks: List<Mark>,
+  pub readonly sector_count: SectorCount,
+}
+  // Notes, lines and their syllables are in order of time, and don't overlap.
+  claim melody.are_in_order(@notes)
+  claim lines_are_in_order(@lines)
+  // Marks are in order too, and none is inside a line.
+  claim marks_are_in_order(@marks)
+  claim marks_avoid_lines(@marks, @lines)
+  // They're all over before the run-out.
+  claim every line in @lines { line.end() + melody.run_out <= @sector_count }
+  claim every mark in @marks { mark.start + melody.run_out <= @sector_count }
+
+pub spec fn syllables_are_in_order(syllables: [Syllable]) -> Bool {
+  every at, syllable in syllables {
+    every earlier in 0..at { syllables[earlier].end <= syllable.start }
+  }
+}
+
+pub spec fn lines_are_in_order(lines: [Line]) -> Bool {
+  every at, line in lines {
+    syllables_are_in_order(line.syllables)
+      and every earlier in 0..at { lines[earlier].end() <= line.start() }
+  }
+}
+
+pub spec fn marks_are_in_order(marks: [Mark]) -> Bool {
+  every at, mark in marks {
+    every earlier in 0..at { marks[earlier].start <= mark.start }
+  }
+}
+
+pub spec fn marks_avoid_lines(marks: [Mark], lines: [Line]) -> Bool {
+  every mark in marks {
+    every line in lines { mark.start <= line.start() or line.end() <= mark.start }
+  }
+}
 
 pub data Mistake { line_number: Size, message: Text }
 
@@ -38,7 +80,7 @@ pub fn parse(source: [u8]) -> Song {
   Song {
     notes: parser.melody.notes,
     lines: parser.lines,
-    marks: parser.marks.values(),
+    marks: parser.marks,
     sector_count: parser.melody.end_sector() + melody.run_out,
   }
 }
@@ -46,9 +88,23 @@ pub fn parse(source: [u8]) -> Song {
 type Parser {
   melody: Melody = Melody(),
   lines: List<Line> = [],
-  marks: Map<Text, Mark> = Map(),
+  marks: List<Mark> = [],
+  mark_names: Set<Text> = Set(),
   // If the line before was `notes`, the position of its first note in the melody.
   phrase_start: Size? = none,
+}
+  claim lines_are_in_order(@lines)
+  claim marks_are_in_order(@marks)
+  claim marks_avoid_lines(@marks, @lines)
+  claim are_over_by(@lines, @marks, @melody.end_sector())
+  claim if @phrase_start is some(first) {
+    every at in first..@melody.notes.size {
+      are_over_by(@lines, @marks, @melody.notes[at].start / samples_per_sector)
+    }
+  }
+
+spec fn are_over_by(lines: [Line], marks: [Mark], sector: Int) -> Bool {
+  (every line in lines { line.end() <= sector }) and every mark in marks { mark.start <= sector }
 }
 
 fn Parser.read_line(edit self, bytes: [u8], number: Size) {
@@ -71,10 +127,13 @@ fn Parser.read_line(edit self, bytes: [u8], number: Size) {
 }
 
 fn Parser.add_mark(edit self, word: Str) {
+  proved require @phrase_start is none
+
   name = contents.Name.of(word)
     else complain("a mark's name is up to {contents.max_name_size} letters, digits, - and _")
-  if @marks.has(name) { complain("there's already a mark named {name}") }
-  @marks[name] = Mark { name, start: @melody.end_sector() }
+  if @mark_names.has(name) { complain("there's already a mark named {name}") }
+  @mark_names.add(name)
+  @marks.push(Mark { name, start: @melody.end_sector() })
 }
 
 fn Parser.add_notes(edit self, words: [Str]) {
@@ -89,6 +148,14 @@ fn Parser.add_notes(edit self, words: [Str]) {
 type Piece = letters(first: Size, after: Size) | hold
 
 fn set_to_notes(words: [Str], notes: [Note], number: Size) -> Line {
+  proved require melody.are_in_order(notes)
+  claim if succeeds {
+    syllables_are_in_order(result.syllables)
+      and notes.size > 0
+      and result.start() == notes[0].start / samples_per_sector
+      and result.end() == notes[notes.size - 1].end / samples_per_sector
+  }
+
   (text, pieces) = split_words(words)
   if text.size > max_letters {
     complain("\"{text}\" cannot fit: it has {text.size} letters, and a row holds {max_letters}")
@@ -100,6 +167,12 @@ fn set_to_notes(words: [Str], notes: [Note], number: Size) -> Line {
 
   var syllables = List<Syllable>()
   for at, piece in pieces {
+    invariant syllables_are_in_order(syllables) and syllables.is_empty() == (at == 0)
+    invariant if at > 0 {
+      syllables[0].start == notes[0].start / samples_per_sector
+        and syllables[syllables.size - 1].end == notes[at - 1].end / samples_per_sector
+    }
+
     (start, end) = (notes[at].start / samples_per_sector, notes[at].end / samples_per_sector)
     match piece {
       :letters(first, after) => syllables.push(Syllable { first, after, start, end })
