@@ -9,6 +9,7 @@
 // end of its window is earlier, so it's placed second and can't find room before the first.
 import ./channel { Channel, Window }
 import ./layout { Place, text_rows }
+import ./promises
 import ./rehearsal
 import ./screen { Area, Command }
 import ./sector { Allowance }
@@ -34,8 +35,9 @@ pub data CannotFit { job: Job, needed: Size, room: Size }
 pub fn plan(song: Song, settings: Settings) -> Channel {
   claim if succeeds {
     result.allowance == settings.allowance
-      and rehearsal.highlights_are_ready(song, result.sectors)
-      and rehearsal.restarts_match(song, result.sectors)
+      and result.sectors.size == song.sector_count
+      and promises.syllables_are_ready(song, result.sectors)
+      and promises.restarts_are_seamless(song, result.sectors)
   }
 
   // The sweep is decoration. It's smooth if it gets its room first, but a song that can't afford

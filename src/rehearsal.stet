@@ -1,109 +1,228 @@
 // Plays a planned side channel on the player's own screen, to check it before it goes on a disc.
+import ./contents { Mark }
 import ./layout { Place }
+import ./promises { frame_matches, has_received, is_ready, is_shown, matches_from, received }
 import ./screen { Area, Command, Ink, Screen, Tile }
 import ./song { Song, Syllable }
 
-// Whether each syllable is whole and in view in the frame before its note, and lit up in the next.
 pub fn highlights_are_ready(song: Song, sectors: [List<Command>]) -> Bool {
-  var run = Run { sectors, next: 0 }
+  require sectors.size == song.sector_count
+  claim if result { promises.syllables_are_ready(song, sectors) }
+
+  var run = Run(sectors, 0)
   for index, line in song.lines {
+    invariant run.sectors == sectors and run.entry == 0
+    invariant every done in 0..index {
+      every syllable in song.lines[done].syllables {
+        is_ready(sectors, done, song.lines[done].text, syllable)
+      }
+    }
+
     place = layout.place(song, index)
-    for syllable in line.syllables {
+    for at, syllable in line.syllables {
+      invariant run.sectors == sectors and run.entry == 0
+      invariant every done in 0..at { is_ready(sectors, index, line.text, line.syllables[done]) }
+
       run.play_until(syllable.start)
       if not shows(run.memory, place, syllable, :waiting) { return false }
+      prove is_shown(sectors, syllable.start - 1, index, line.text, syllable, :waiting)
       run.play_until(syllable.start + 1)
       if not shows(run.memory, place, syllable, :singing) { return false }
+      prove is_shown(sectors, syllable.start, index, line.text, syllable, :singing)
     }
   }
 
   true
 }
 
-// Whether playing from each mark gives the same pictures as playing straight through. A restart is
-// only followed as far as the next mark, since `earlier_entry_matches_too` covers the rest.
+// A restart is only followed as far as the next mark, since `match_carries_on` covers the rest.
 pub fn restarts_match(song: Song, sectors: [List<Command>]) -> Bool {
-  var straight = Run { sectors, next: 0 }
-  for index, mark in song.marks {
-    var restarted = Run { sectors, next: mark.entry() }
-    for now in mark.start..(song.marks.get(index + 1)?.start else sectors.size) {
-      straight.play_until(now + 1)
-      restarted.play_until(now + 1)
-      is_same = if now == mark.start {
-        look_alike(straight.memory, restarted.memory, screen.whole)
-      } else {
-        sectors[now].all(command => look_alike(straight.memory, restarted.memory, command.area()))
-      }
+  require sectors.size == song.sector_count
+  claim if result { promises.restarts_are_seamless(song, sectors) }
 
-      if not is_same { return false }
+  var straight = Run(sectors, 0)
+  for index, mark in song.marks {
+    invariant straight.sectors == sectors and straight.entry == 0
+    invariant every done in 0..index {
+      matches_from(sectors, song.marks[done].start, song.marks.get(index)?.start else sectors.size)
+    }
+
+    end = song.marks.get(index + 1)?.start else sectors.size
+    if not restart_matches(edit straight, mark, end) { return false }
+    prove every done in 0..index { matches_from(sectors, song.marks[done].start, end) } by {
+      match_carries_on(sectors, song.marks[done].start, mark.start, end)
     }
   }
 
   true
 }
 
-type Run { sectors: [List<Command>], next: Size, memory: Screen = Screen() }
+// After the first frame, only the tiles that a command names can have come to differ.
+fn restart_matches(edit straight: Run, mark: Mark, end: Size) -> Bool {
+  proved require straight.entry == 0
+  claim straight.sectors == old straight.sectors and straight.entry == 0
+  claim if result { matches_from(straight.sectors, mark.start, end) }
+
+  sectors = straight.sectors
+  var restarted = Run(sectors, mark.entry())
+  for now in mark.start..end {
+    invariant straight.sectors == sectors and straight.entry == 0
+    invariant restarted.sectors == sectors and restarted.entry == mark.entry()
+    invariant matches_from(sectors, mark.start, now)
+
+    straight.play_until(now + 1)
+    restarted.play_until(now + 1)
+    is_same = if now == mark.start {
+      look_alike(straight.memory, restarted.memory, screen.whole)
+    } else {
+      sectors[now].all(command => look_alike(straight.memory, restarted.memory, command.area()))
+    }
+
+    if not is_same { return false }
+    prove frame_matches(sectors, mark.entry(), now) by {
+      if now > mark.start {
+        only_changes_matter(sectors, mark.entry(), now, straight.memory, restarted.memory)
+      }
+    }
+  }
+
+  true
+}
+
+type Run { sectors: [List<Command>], entry: Size, next: Size, memory: Screen }
+  claim @entry <= @next and has_received(@memory, @sectors, @entry, @next)
+
+fn Run.new(sectors: [List<Command>], entry: Size) -> Run {
+  Run { sectors, entry, next: entry, memory: Screen() }
+}
 
 fn Run.play_until(edit self, end: Size) {
-  for commands in @sectors[@next..end] {
-    for command in commands { @memory.apply(command) }
+  require @next <= end <= @sectors.size
+  claim @next == end and @entry == old @entry and @sectors == old @sectors
+
+  for now in @next..end {
+    invariant has_received(@memory, @sectors, @entry, now)
+
+    @memory.apply_all(@sectors[now])
   }
 
   @next = end
 }
 
 fn shows(memory: Screen, place: Place, syllable: Syllable, ink: Ink) -> Bool {
-  holds_all_over(place.area_of(syllable), (column, row) => {
-    memory.tile(column, row) == Tile { pixels: place.pixels(column, row), ink }
-  })
-}
-
-fn look_alike(a: Screen, b: Screen, area: Area) -> Bool {
-  holds_all_over(area, (x, y) => a.tile(x, y).visible() == b.tile(x, y).visible())
-}
-
-fn holds_all_over(area: Area, holds: fn(screen.Column, screen.Row) -> Bool) -> Bool {
-  for row in area.top..=area.bottom {
-    for column in area.left..=area.right {
-      if not holds(column, row) { return false }
+  claim if result {
+    every y in place.area.top..place.area.bottom + 1 {
+      every x in place.area.left + 2 * syllable.first..place.area.left + 2 * syllable.after {
+        x < screen.columns
+          and promises.is_part_of(
+            memory.tile(x, y),
+            place.text,
+            x - place.area.left,
+            y - place.area.top,
+            ink,
+          )
+      }
     }
   }
 
-  true
+  area = place.area_of(syllable)
+  every y in area.top..area.bottom + 1 {
+    every x in area.left..area.right + 1 {
+      memory.tile(x, y) == Tile { pixels: place.pixels(x, y), ink }
+    }
+  }
 }
 
-// One tile of a player that began with empty memory, and received only `commands[entry..now]`.
-pub spec fn received(commands: [Command], entry: Int, now: Int, x: Int, y: Int) -> Tile {
-  if now <= 0 or now <= entry or now > commands.size { return Tile {} }
-  screen.tile_after(commands[now - 1], x, y, received(commands, entry, now - 1, x, y))
+fn look_alike(a: Screen, b: Screen, area: Area) -> Bool {
+  every y in area.top..area.bottom + 1 {
+    every x in area.left..area.right + 1 { a.tile(x, y).visible() == b.tile(x, y).visible() }
+  }
+}
+
+proof fn only_changes_matter(
+  sectors: [List<Command>],
+  entry: Size,
+  now: Size,
+  straight: Screen,
+  restarted: Screen,
+) {
+  require entry <= now < sectors.size, frame_matches(sectors, entry, now - 1)
+  require has_received(straight, sectors, 0, now + 1),
+    has_received(restarted, sectors, entry, now + 1)
+  require every command in sectors[now] { look_alike(straight, restarted, command.area()) }
+  claim frame_matches(sectors, entry, now)
+}
+
+// A restart that matches as far as a later mark goes on matching for as long as that mark's does.
+proof fn match_carries_on(sectors: [List<Command>], early: Size, late: Size, end: Size) {
+  require early <= late, matches_from(sectors, early, late), matches_from(sectors, late, end)
+  claim matches_from(sectors, early, end)
+
+  prove every frame in late..end { frame_matches(sectors, max(early - 200, 0), frame) } by {
+    earlier_entry_matches_too(sectors, max(early - 200, 0), max(late - 200, 0), frame)
+  }
 }
 
 // Wherever a player that entered late shows the right picture, so does one that entered earlier.
 pub proof fn earlier_entry_matches_too(
-  commands: [Command],
+  sectors: [List<Command>],
   early: Size,
   late: Size,
-  now: Size,
-  x: Int,
-  y: Int,
+  frame: Size,
 ) {
-  require early <= late
-  require received(commands, late, now, x, y).visible()
-    == received(commands, 0, now, x, y).visible()
-  claim received(commands, early, now, x, y).visible() == received(commands, 0, now, x, y).visible()
+  require early <= late, frame_matches(sectors, late, frame)
+  claim frame_matches(sectors, early, frame)
 
-  lies_between(commands, early, late, now, x, y)
+  prove every y in 0..screen.rows {
+    every x in 0..screen.columns {
+      received(sectors, early, frame + 1, x, y).visible()
+        == received(sectors, 0, frame + 1, x, y).visible()
+    }
+  } by {
+    lies_between(sectors, early, late, frame + 1, x, y)
+  }
 }
 
 // Each part of a tile was last written either after the early entry, and so is as it would have
 // been all along, or before it, and so is as empty as it is for the late entry.
-proof fn lies_between(commands: [Command], early: Size, late: Size, now: Size, x: Int, y: Int) {
+spec fn is_between(straight: Tile, early: Tile, late: Tile) -> Bool {
+  (early.ink == straight.ink or (early.ink is :hidden and late.ink is :hidden))
+    and (early.pixels == straight.pixels or (early.pixels == 0 and late.pixels == 0))
+}
+
+proof fn lies_between(sectors: [List<Command>], early: Size, late: Size, end: Int, x: Int, y: Int) {
   require early <= late
+  claim is_between(
+    received(sectors, 0, end, x, y),
+    received(sectors, early, end, x, y),
+    received(sectors, late, end, x, y),
+  )
 
-  spec straight = received(commands, 0, now, x, y)
-  spec middle = received(commands, early, now, x, y)
-  spec last = received(commands, late, now, x, y)
-  claim middle.ink == straight.ink or (middle.ink is :hidden and last.ink is :hidden)
-  claim middle.pixels == straight.pixels or (middle.pixels == 0 and last.pixels == 0)
+  if 0 < end <= sectors.size {
+    lies_between(sectors, early, late, end - 1, x, y)
+    stays_between(
+      sectors[end - 1],
+      x,
+      y,
+      received(sectors, 0, end - 1, x, y),
+      received(sectors, early, end - 1, x, y),
+      received(sectors, late, end - 1, x, y),
+    )
+  }
+}
 
-  if now > 0 { lies_between(commands, early, late, now - 1, x, y) }
+proof fn stays_between(
+  commands: [Command],
+  x: Int,
+  y: Int,
+  straight: Tile,
+  early: Tile,
+  late: Tile,
+) {
+  require is_between(straight, early, late)
+  claim is_between(
+    screen.tile_after_all(commands, x, y, straight),
+    screen.tile_after_all(commands, x, y, early),
+    screen.tile_after_all(commands, x, y, late),
+  )
 }

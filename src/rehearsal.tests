@@ -1,7 +1,7 @@
 import ./planner
 
-// "a" is sung in sector 300, and "b" at the mark in 310. They're drawn in 0 and in 110.
-const source = "tempo 3000\nnotes r:300 C4:10\nwords a\nmark m\nnotes C4:10\nwords b"
+// "a" is sung in sector 300, and "b" at the second mark in 310. They're drawn in 0 and in 110.
+const source = "tempo 3000\nmark top\nnotes r:300 C4:10\nwords a\nmark m\nnotes C4:10\nwords b"
 
 // Rehearses that song's plan after a change to it.
 fn verdicts(change: fn(edit List<List<Command>>)) -> (Bool, Bool) {
@@ -19,6 +19,10 @@ fn move_first(edit sectors: List<List<Command>>, from: Size, to: Size) {
 test "a tile may arrive in the sector before its highlight, but no later" {
   expect verdicts((edit sectors) => move_first(edit sectors, 0, 299)) == (true, true)
   expect verdicts((edit sectors) => move_first(edit sectors, 0, 300)) == (false, true)
+}
+
+test "a tile that's missing from the last line is caught" {
+  expect verdicts((edit sectors) => _ = sectors[110].remove(0)) == (false, true)
 }
 
 test "a highlight that's a sector early or late is caught" {

@@ -22,6 +22,10 @@ pub data Tile { pixels: Pixels = 0, ink: Ink = :hidden }
 pub data Area { left: Column, top: Row, right: Column, bottom: Row }
   where left <= right, top <= bottom
 
+pub spec fn Area.has(self, column: Int, row: Int) -> Bool {
+  @left <= column <= @right and @top <= row <= @bottom
+}
+
 pub const whole = Area { left: 0, top: 0, right: columns - 1, bottom: rows - 1 }
 
 pub type Command = tile(column: Column, row: Row, pixels: Pixels) | color(area: Area, ink: Ink)
@@ -29,8 +33,7 @@ pub type Command = tile(column: Column, row: Row, pixels: Pixels) | color(area: 
 // The tiles that the command may change.
 pub fn Command.area(self) -> Area {
   claim every x: Column, y: Row, tile: Tile {
-    tile_after(self, x, y, tile) == tile
-      or (result.left <= x <= result.right and result.top <= y <= result.bottom)
+    tile_after(self, x, y, tile) == tile or result.has(x, y)
   }
 
   match self {
@@ -61,6 +64,25 @@ pub fn Screen.apply(edit self, command: Command) {
   }
 }
 
+// Applies one sector's commands, in order.
+pub fn Screen.apply_all(edit self, commands: [Command]) {
+  claim every y in 0..rows {
+    every x in 0..columns {
+      @tile(x, y) == tile_after_all(commands, x, y, (old self).tile(x, y))
+    }
+  }
+
+  for at, command in commands {
+    invariant every y in 0..rows {
+      every x in 0..columns {
+        @tile(x, y) == tile_after_all(commands[..at], x, y, (old self).tile(x, y))
+      }
+    }
+
+    @apply(command)
+  }
+}
+
 fn color_row(edit tiles: [Tile; columns], area: Area, ink: Ink) {
   claim every x, tile in old tiles {
     tiles[x] == if area.left <= x <= area.right { Tile { ..tile, ink } } else { tile }
@@ -81,6 +103,14 @@ pub spec fn tile_after(command: Command, column: Int, row: Int, tile: Tile) -> T
       }
     else => tile
   }
+}
+
+pub spec fn tile_after_all(commands: [Command], column: Int, row: Int, tile: Tile) -> Tile {
+  // A tile is left alone unless some command names it.
+  claim result == tile or any command in commands { command.area().has(column, row) }
+
+  last = commands.last() else return tile
+  tile_after(last, column, row, tile_after_all(commands[..commands.size - 1], column, row, tile))
 }
 
 // What a viewer sees of the tile.
