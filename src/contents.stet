@@ -44,18 +44,30 @@ pub fn Mark.entry(self) -> SectorNumber { max(@start - run_in, 0) }
 pub fn encode(contents: Contents) -> List<u8> {
   require contents.marks.size <= u32.max_value()
 
+  // A table reads back as it was written.
+  claim if every mark in contents.marks { mark.start < contents.sector_count } {
+    decode(result) == contents
+  }
+
   var bytes = List<u8>()
   bytes.extend(signature)
   bytes.push(u8(contents.allowance))
   bytes.put_le32(u32(contents.sector_count))
   bytes.put_le32(u32(contents.marks.size))
-  for mark in contents.marks {
+  for at, mark in contents.marks {
+    invariant bytes.size == head_size + at * mark_size and has_head(bytes, contents)
+    invariant every done in 0..at { mark_at(bytes, done) == contents.marks[done] }
+
+    spec earlier = bytes
     bytes.put_le32(u32(mark.start))
     bytes.extend(mark.name)
     bytes.grow_by(max_name_size - mark.name.size, 0)
+    prove bytes[..earlier.size] == earlier
+    proof mark_reads_back(bytes[earlier.size..], mark)
   }
 
   bytes.put_le32(crc.crc32(0, bytes))
+  prove lists(bytes, contents)
   bytes
 }
 
@@ -70,6 +82,14 @@ pub fn decode(bytes: [u8]) -> Contents {
     every mark in result.marks { mark.start < result.sector_count }
   }
 
+  // A table is accepted just if its checksum is right and what it lists is possible.
+  claim if succeeds { lists(bytes, result) }
+  claim every written: Contents {
+    if lists(bytes, written) and written.marks.all(mark => mark.start < written.sector_count) {
+      succeeds and result == written
+    }
+  }
+
   if bytes.size != size(bytes) { fail Damage.wrong_size }
   end = bytes.size - checksum_size
   if bytes.load_le32(end) != crc.crc32(0, bytes[..end]) { fail Damage.bad_contents }
@@ -77,8 +97,11 @@ pub fn decode(bytes: [u8]) -> Contents {
   sector_count = SectorCount.of(bytes.load_le32(6)) else fail Damage.bad_contents
 
   var marks = List<Mark>()
-  for entry in bytes[head_size..end].chunks(mark_size) {
-    mark = decode_mark(entry) else fail Damage.bad_contents
+  for at in 0..(end - head_size) / mark_size {
+    invariant marks.size == at and every done in 0..at { mark_at(bytes, done) == marks[done] }
+
+    from = head_size + at * mark_size
+    mark = decode_mark(bytes[from..from + mark_size]) else fail Damage.bad_contents
     if mark.start >= sector_count { fail Damage.bad_contents }
     marks.push(mark)
   }
@@ -90,4 +113,37 @@ fn decode_mark(entry: [u8]) -> Mark? {
   start = try SectorNumber.of(try entry.le32(0))
   (name, _) = entry[4..].cut(0)
   Mark { name: try Name.of(try name.utf8()), start }
+}
+
+// Whether the bytes are a table of these contents, with the right checksum.
+spec fn lists(bytes: [u8], contents: Contents) -> Bool {
+  end = head_size + contents.marks.size * mark_size
+  bytes.size == end + checksum_size
+    and has_head(bytes, contents)
+    and bytes.load_le32(end) == crc.crc32(0, bytes[..end])
+    and every at, mark in contents.marks { mark_at(bytes, at) == mark }
+}
+
+spec fn has_head(bytes: [u8], contents: Contents) -> Bool {
+  bytes.size >= head_size
+    and bytes[..5] == signature
+    and bytes[5] == contents.allowance
+    and bytes.load_le32(6) == contents.sector_count
+    and bytes.load_le32(10) == contents.marks.size
+}
+
+spec fn mark_at(bytes: [u8], at: Int) -> Mark? {
+  from = head_size + at * mark_size
+  if at < 0 or from + mark_size > bytes.size { return none }
+  decode_mark(bytes[from..from + mark_size])
+}
+
+proof fn mark_reads_back(entry: [u8], mark: Mark) {
+  require entry.size == mark_size, entry.load_le32(0) == mark.start
+  require entry[4..4 + mark.name.size] == mark.name.bytes
+  require every at in 4 + mark.name.size..mark_size { entry[at] == 0 }
+  claim decode_mark(entry) == mark
+
+  prove every byte in mark.name.bytes { byte != 0 }
+  prove entry[4..].cut(0).0 == mark.name.bytes
 }

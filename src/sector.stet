@@ -35,14 +35,42 @@ pub table Damage | message: Str {
 
 pub fn size(allowance: Allowance) -> Size { first_slot + allowance * slot_size + checksum_size }
 
+// Whether the bytes end with the right checksum for a sector of this number.
+pub spec fn is_intact(bytes: [u8], number: SectorNumber) -> Bool {
+  end = bytes.size - checksum_size
+  first_slot <= end <= size(max_allowance)
+    and bytes.load_le32(end) == crc.crc32(u32(number), bytes[..end])
+}
+
+// Whether a sector's bytes have just these commands in their side channel.
+pub spec fn carries(bytes: [u8], commands: [Command]) -> Bool {
+  bytes.size > audio_size
+    and bytes[audio_size] == commands.size
+    and every slot, command in commands { command_at(bytes, slot) == command }
+}
+
+spec fn command_at(bytes: [u8], slot: Int) -> Command? {
+  at = first_slot + slot * slot_size
+  if slot < 0 or at + slot_size > bytes.size { return none }
+  decode_command(bytes[at..at + slot_size])
+}
+
 pub fn encode(sector: Sector, number: SectorNumber, allowance: Allowance) -> List<u8> {
   require sector.audio.size == audio_size, sector.commands.size <= allowance
   claim result.size == size(allowance)
+
+  // A sector reads back as it was written.
+  claim is_intact(result, number) and carries(result, sector.commands)
+  claim result[..audio_size] == sector.audio
+  claim decode(result, number, allowance) == sector
 
   var bytes = List.filled(size(allowance) - checksum_size, u8(0))
   bytes[..audio_size].copy_from(sector.audio)
   bytes[audio_size] = u8(sector.commands.size)
   for slot, command in sector.commands {
+    invariant bytes[..audio_size] == sector.audio and bytes[audio_size] == sector.commands.size
+    invariant every done in 0..slot { command_at(bytes, done) == sector.commands[done] }
+
     at = first_slot + slot * slot_size
     bytes[at..at + slot_size].copy_from(encode_command(command))
   }
@@ -57,6 +85,14 @@ pub fn decode(bytes: [u8], number: SectorNumber, allowance: Allowance) -> Sector
     result.commands.size <= allowance and result.audio == bytes[..audio_size]
   }
 
+  // A sector is accepted just if its checksum is right and its commands are possible ones.
+  claim if succeeds { is_intact(bytes, number) and carries(bytes, result.commands) }
+  claim every written: List<Command> {
+    if is_intact(bytes, number) and carries(bytes, written) and written.size <= allowance {
+      succeeds and result.commands == written
+    }
+  }
+
   end = bytes.size - checksum_size
   if bytes.load_le32(end) != crc.crc32(u32(number), bytes[..end]) { fail Damage.bad_checksum }
   used = Int(bytes[audio_size])
@@ -64,6 +100,9 @@ pub fn decode(bytes: [u8], number: SectorNumber, allowance: Allowance) -> Sector
 
   var commands = List<Command>()
   for slot in 0..used {
+    invariant commands.size == slot
+    invariant every done in 0..slot { command_at(bytes, done) == commands[done] }
+
     at = first_slot + slot * slot_size
     command = decode_command(bytes[at..at + slot_size]) else fail Damage.bad_command
     commands.push(command)
