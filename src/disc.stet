@@ -2,6 +2,7 @@
 import io
 import ./channel { Channel }
 import ./contents { Contents }
+import ./screen { Command }
 import ./sector { Sector }
 import ./song { Song }
 import ./synth
@@ -42,22 +43,88 @@ pub fn open(path: Path) -> Disc {
   Disc { file, contents: listed, sectors_offset }
 }
 
-// Checks and visits each sector from `from` on. It reads none of those before.
-pub fn Disc.each_sector<E>(self, from: SectorNumber, visit: fn(SectorNumber, Sector) fails E) {
-  allowance = @contents.allowance
-  size = sector.size(allowance)
-  for first in from..@contents.sector_count by sectors_per_read {
-    count = min(sectors_per_read, @contents.sector_count - first)
-    bytes = read_part(@file, @sectors_offset + first * size, count * size)
-    for at in 0..count {
-      number = first + at
-      decoded = sector.decode(bytes[at * size..][..size], number, allowance) catch damage {
-        fail BadSector { number, damage }
-      }
-
-      visit(number, decoded)
-    }
+// Checks and visits each sector, in order.
+pub fn Disc.each_sector<E>(self, visit: fn(SectorNumber, Sector) fails E) {
+  var reader = Reader(self)
+  for number in 0..@contents.sector_count {
+    reader.load(number)
+    visit(number, reader.decode(number))
   }
+}
+
+// Reads a disc's sectors, several at a time. `bytes` holds the sectors `first..after`.
+pub type Reader {
+  pub readonly disc: read Disc,
+  first: Size = 0,
+  after: Size = 0,
+  bytes: List<u8> = [],
+}
+
+pub fn Reader.new(disc: Disc) -> Reader { Reader { disc } }
+
+// Has this sector ready. It may read ahead, but never reads an earlier one.
+pub fn Reader.load(edit self, number: SectorNumber) {
+  require number < @disc.contents.sector_count
+  claim identical(@disc, old @disc)
+  claim if succeeds { @first <= number < @after }
+  claim every image: List<u8> {
+    if succeeds and @disc.holds(image) and (old self).agrees_with(image) { @agrees_with(image) }
+  }
+
+  if @first <= number < @after { return }
+  size = sector.size(@disc.contents.allowance)
+  after = min(number + sectors_per_read, @disc.contents.sector_count)
+  @bytes = read_part(@disc.file, @disc.sectors_offset + number * size, (after - number) * size)
+  (@first, @after) = (number, after)
+}
+
+// Checks and returns a sector that has been loaded.
+pub fn Reader.decode(self, number: SectorNumber) -> Sector {
+  require @first <= number < @after
+
+  // It's the sector that the file has in that place, and its checksum is right.
+  claim every image: List<u8> {
+    if succeeds and @agrees_with(image) { @disc.has_sector(image, number, result) }
+  }
+
+  allowance = @disc.contents.allowance
+  size = sector.size(allowance)
+  bytes = @bytes[(number - @first) * size..][..size]
+  prove every image: List<u8> {
+    if @agrees_with(image) { bytes == @disc.part(image, number, number + 1) }
+  }
+
+  sector.decode(bytes, number, allowance) catch damage { fail BadSector { number, damage } }
+}
+
+// Whether every read of the disc's file has agreed with these bytes.
+pub spec fn Disc.holds(self, image: [u8]) -> Bool { io.holds(@file.name, image) }
+
+pub spec fn Reader.agrees_with(self, image: [u8]) -> Bool {
+  @first == @after or @bytes == @disc.part(image, @first, @after)
+}
+
+// Whether the file has this sector, undamaged, in this place.
+pub spec fn Disc.has_sector(self, image: [u8], number: Int, expected: Sector) -> Bool {
+  bytes = @part(image, number, number + 1)
+  0 <= number < timeline.max_sectors
+    and sector.is_intact(bytes, number)
+    and bytes[..sector.audio_size] == expected.audio
+    and sector.carries(bytes, expected.commands)
+}
+
+// Whether the file's whole side channel is this one.
+pub spec fn Disc.carries(self, image: [u8], sectors: [List<Command>]) -> Bool {
+  sectors.size == @contents.sector_count and every number, commands in sectors {
+    sector.carries(@part(image, number, number + 1), commands)
+  }
+}
+
+// The bytes of the sectors `first..after`, or none at all if the file lacks some.
+spec fn Disc.part(self, image: [u8], first: Int, after: Int) -> [u8] {
+  size = sector.size(@contents.allowance)
+  (from, to) = (@sectors_offset + first * size, @sectors_offset + after * size)
+  if 0 <= from <= to <= image.size { image[from..to] } else { [] }
 }
 
 fn read_part(file: io.File, offset: Size, size: Size) -> List<u8> {

@@ -7,7 +7,7 @@ import ./timeline { time_text }
 pub fn summary(disc: Disc) -> Text {
   listed = disc.contents
   var sectors_by_load = List.filled(listed.allowance + 1, 0), tiles = 0, colors = 0
-  disc.each_sector(0, (_, sector) => {
+  disc.each_sector((_, sector) => {
     sectors_by_load[sector.commands.size] += 1
     for command in sector.commands {
       match command {
@@ -31,7 +31,7 @@ pub fn summary(disc: Disc) -> Text {
 
 // Passes `add` a line for each command.
 pub fn commands<E>(disc: Disc, add: fn([u8]) fails E) {
-  disc.each_sector(0, (number, sector) => {
+  disc.each_sector((number, sector) => {
     for command in sector.commands { add("{time_text(number)} {describe(command)}\n") }
   })
 }

@@ -75,3 +75,9 @@ test "a disc whose sectors are swapped is reported, and neither is played" {
 
   expect presented == first
 }
+
+test "a disc that's cut short after it's opened is reported" {
+  opened = packed(song.parse("tempo 60\nnotes r:2"), 1, 1)
+  io.open_to_write("a.disc").resize(18 + 149 * 898)
+  expect frames(opened, none) fails contents.Damage(:wrong_size)
+}
