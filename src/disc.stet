@@ -2,6 +2,7 @@
 import io
 import ./channel { Channel }
 import ./contents { Contents }
+import ./promises
 import ./screen { Command }
 import ./sector { Sector }
 import ./song { Song }
@@ -12,13 +13,41 @@ const sectors_per_read = 128
 
 // Passes the disc's bytes to `add`, a piece at a time.
 pub fn write<E>(song: Song, channel: Channel, add: fn([u8]) fails E) {
+  // Only a side channel that keeps the song's promises can be written.
+  proved require channel.sectors.size == song.sector_count
+  proved require promises.syllables_are_ready(song, channel.sectors)
+  proved require promises.restarts_are_seamless(song, channel.sectors)
+
+  // The pieces are the song's table of contents, and then each sector with its planned commands.
+  claim if succeeds { add_piece.calls.size == 1 + song.sector_count }
+  claim before add_piece(bytes, _) {
+    number = add_piece.calls.size - 1
+    if number < 0 {
+      listed = contents.decode(bytes)
+      listed.allowance == channel.allowance
+        and listed.sector_count == song.sector_count
+        and listed.marks == song.marks
+    } else {
+      number < song.sector_count
+        and bytes.size == sector.size(channel.allowance)
+        and sector.is_intact(bytes, number)
+        and sector.carries(bytes, channel.sectors[number])
+    }
+  }
+
   allowance = channel.allowance
-  add(contents.encode(Contents { allowance, sector_count: song.sector_count, marks: song.marks }))
+  table_of_contents = Contents { allowance, sector_count: song.sector_count, marks: song.marks }
+  add_piece(contents.encode(table_of_contents), add)
   for number, commands in channel.sectors {
+    invariant add_piece.calls.size == 1 + number
+
     audio = synth.render(song.notes, number)
-    add(sector.encode(Sector { audio, commands }, number, allowance))
+    add_piece(sector.encode(Sector { audio, commands }, number, allowance), add)
   }
 }
+
+// A claim can name this function's calls, though not a callback's.
+fn add_piece<E>(bytes: [u8], add: fn([u8]) fails E) { add(bytes) }
 
 // An open disc, whose first sector is `sectors_offset` bytes into its file.
 pub type Disc { file: io.File, pub readonly contents: Contents, sectors_offset: Size }
