@@ -7,6 +7,8 @@
 //
 // Nothing else keeps jobs in order. Where one has to follow another, it's listed later, and neither
 // end of its window is earlier, so it's placed second and can't find room before the first.
+part feasibility
+
 import ./channel { Channel, Window }
 import ./layout { Place, text_rows }
 import ./promises
@@ -40,6 +42,11 @@ pub fn plan(song: Song, settings: Settings) -> Channel {
       and promises.restarts_are_seamless(song, result.sectors)
   }
 
+  // A song is refused only if no order would send every job's commands inside its window.
+  claim if fails {
+    no_order_fits(song, jobs_by_deadline(song, settings.notice), settings.allowance)
+  }
+
   // The sweep is decoration. It's smooth if it gets its room first, but a song that can't afford
   // that gives it only what's left over.
   jobs = jobs_by_deadline(song, settings.notice)
@@ -57,11 +64,42 @@ pub fn plan(song: Song, settings: Settings) -> Channel {
 }
 
 fn send_jobs(edit channel: Channel, song: Song, jobs: [Job]) {
-  for job in jobs {
+  proved require every at, job in jobs {
+    every earlier in jobs[..at] { earlier.window.deadline <= job.window.deadline }
+  }
+
+  claim if fails and is_unused(old channel) { no_order_fits(song, jobs, channel.allowance) }
+
+  spec was_unused = is_unused(channel)
+  prove every from in 0..channel.sectors.size {
+    if was_unused { load(channel.sectors, from) == 0 }
+  } by {
+    unused_has_no_load(channel, from)
+  }
+
+  for at, job in jobs {
+    invariant if was_unused and at < jobs.size {
+      wastes_no_room(channel, song, jobs[..at], jobs[at], 0)
+    }
+
     commands = commands_for(job.task, layout.place(song, job.line_index))
+    prove commands.size == command_count(song, job)
     for sent, command in commands {
-      if channel.send(command, job.window) is none {
+      invariant if was_unused { wastes_no_room(channel, song, jobs[..at], job, sent) }
+
+      spec earlier = channel.sectors
+      chosen = channel.send(command, job.window) else {
+        prove if was_unused { no_order_fits(song, jobs, channel.allowance) } by {
+          refusal_is_forced(channel, song, jobs, at, sent, job.window.release)
+        }
+
         fail CannotFit { job, needed: commands.size, room: sent }
+      }
+
+      prove every from in 0..earlier.size {
+        load(channel.sectors, from) == load(earlier, from) + Int(chosen >= from)
+      } by {
+        load_grows_by_one(earlier, channel.sectors, chosen, from)
       }
     }
   }
@@ -164,6 +202,10 @@ fn commands_for(task: Task, place: Place) -> List<Command> {
 
 // Blank tiles are sent too, so a line never depends on what the memory held before.
 fn tile_commands(place: Place) -> List<Command> {
+  claim if place.area.bottom == place.area.top + 1 {
+    result.size == 2 * (place.area.right - place.area.left + 1)
+  }
+
   var commands = List<Command>()
   for column in place.area.left..=place.area.right {
     for row in place.area.top..=place.area.bottom {
