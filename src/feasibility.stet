@@ -17,7 +17,7 @@ spec fn no_order_fits(song: Song, jobs: [Job], allowance: Int) -> Bool {
 }
 
 // `no_order_fits` isn't true of everything: a lone job fits a sector that has just enough room.
-proof fn a_lone_job_fits(song: Song, job: Job, slots: List<Size>) {
+pub proof fn a_lone_job_fits(song: Song, job: Job, slots: List<Size>) {
   require job.window == exactly(0), slots.size == command_count(song, job)
   require every owner in slots { owner == 0 }
   claim meets_deadlines(song, [job], slots.size, [slots])
