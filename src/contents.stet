@@ -18,6 +18,7 @@ const signature: [u8; 5] = ['S', 'I', 'N', 'G', 1]
 pub const head_size = 14
 const mark_size = 32
 const checksum_size = 4
+pub const max_size = head_size + Int(u32.max_value()) * mark_size + checksum_size
 
 pub const max_name_size = mark_size - 4
 const name_characters = ascii_set_where(c => c is 'a'..='z' | 'A'..='Z' | '0'..='9' | '-' | '_')

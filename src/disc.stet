@@ -1,4 +1,6 @@
 // A disc as a file: its table of contents, and then its sectors.
+must only panic explicitly
+
 import io
 import ./channel { Channel }
 import ./contents { Contents }
@@ -13,6 +15,8 @@ const sectors_per_read = 128
 
 // Passes the disc's bytes to `add`, a piece at a time.
 pub fn write<E>(song: Song, channel: Channel, add: fn([u8]) fails E) {
+  require song.marks.size <= u32.max_value()
+
   // Only a side channel that keeps the song's promises can be written.
   proved require channel.sectors.size == song.sector_count
   proved require promises.syllables_are_ready(song, channel.sectors)
@@ -51,6 +55,9 @@ fn add_piece<E>(bytes: [u8], add: fn([u8]) fails E) { add(bytes) }
 
 // An open disc, whose first sector is `sectors_offset` bytes into its file.
 pub type Disc { file: io.File, pub readonly contents: Contents, sectors_offset: Size }
+  claim every mark in @contents.marks { mark.start < @contents.sector_count }
+  claim @sectors_offset <= contents.max_size
+
 pub data BadSector { number: SectorNumber, damage: sector.Damage }
 
 pub fn BadSector.message(self) -> Text {
@@ -88,6 +95,7 @@ pub type Reader {
   after: Size = 0,
   bytes: List<u8> = [],
 }
+  claim @bytes.size == (@after - @first) * sector.size(@disc.contents.allowance)
 
 pub fn Reader.new(disc: Disc) -> Reader { Reader { disc } }
 

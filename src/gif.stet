@@ -1,5 +1,7 @@
 // The pieces of an animated GIF of 16 colors. A file is a `header`, a `delay` and an `image` for
 // each frame, and the `trailer`.
+must only panic explicitly
+
 import cursor/low_bits
 
 const color_bits = 4
@@ -51,10 +53,17 @@ const no_longer_strings = [u16(0); color_count]
 
 // GIF's form of LZW. The dictionary is a trie, with a node for each code.
 fn compress(pixels: [ColorIndex]) -> List<u8> {
+  require pixels.size > 0
+
   var trie = List.filled(first_free_code, no_longer_strings), out = low_bits.Writer()
   out.put(clear_code, code_width(trie.size))
   var code = Int(pixels[0])
   for color in pixels[1..] {
+    invariant 0 <= code < trie.size and first_free_code <= trie.size < max_codes
+    invariant every node in trie {
+      every child in node { child < trie.size }
+    }
+
     longer = trie[code][color]
     if longer != 0 {
       code = longer
@@ -77,4 +86,8 @@ fn compress(pixels: [ColorIndex]) -> List<u8> {
   out.finish()
 }
 
-fn code_width(code_count: Size) -> Int { u64(code_count - 1).bit_width() }
+fn code_width(code_count: Size) -> Int {
+  require code_count > 0
+
+  u64(code_count - 1).bit_width()
+}

@@ -1,4 +1,6 @@
 // Describes a disc in text: its marks, how busy its side channel is, and what that carries.
+must only panic explicitly
+
 import ./disc { Disc }
 import ./screen { Command }
 import ./timeline { time_text }

@@ -1,4 +1,6 @@
 // The simulated player. It has one screen memory, and knows nothing of lines, fonts or deadlines.
+must only panic explicitly
+
 import ./contents { Mark }
 import ./disc { Disc }
 import ./promises { has_received }
@@ -8,10 +10,11 @@ import ./timeline { SectorCount, SectorNumber }
 
 // A play of a disc to its end. The player reads from `entry`, and is seen and heard from `start`.
 pub type Playback { disc: read Disc, entry: SectorNumber, pub readonly start: SectorNumber }
-  claim @entry == max(@start - 200, 0)
+  claim @entry == max(@start - 200, 0) and @start < @disc.contents.sector_count
 
 // Plays from one of the disc's marks, or with none, straight through.
 pub fn Playback.new(disc: Disc, mark: Mark?) -> Playback {
+  proved require if mark is some(chosen) { disc.contents.marks.has(chosen) }
   claim result.start == (mark?.start else 0)
 
   Playback { disc, entry: mark?.entry() else 0, start: mark?.start else 0 }

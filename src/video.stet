@@ -3,6 +3,8 @@
 // The file depends only on the pictures, and not on the commands that made them. A frame that's
 // like the one before just makes that one last longer, and any other holds the rectangle that
 // changed.
+must only panic explicitly
+
 import ./gif { ColorIndex }
 import ./player { Playback }
 import ./screen { Area, Column, Row, Screen, Tile, tile_height, tile_width }
@@ -87,8 +89,12 @@ fn Picture.image(self, area: Area) -> List<u8> {
 
   var pixels = List<ColorIndex>()
   for y in Int(place.top)..place.top + place.height {
+    invariant pixels.size == (y - place.top) * place.width
+
     backdrop = ColorIndex(ink_count + y * (gif.color_count - ink_count) / height)
-    for tile in @tiles[y / tile_height][area.left..area.right + 1] {
+    for at, tile in @tiles[y / tile_height][area.left..area.right + 1] {
+      invariant pixels.size == (y - place.top) * place.width + at * tile_width
+
       bits = tile.pixels >> (y % tile_height * tile_width)
       var run = [backdrop; tile_width]
       for x in 0..tile_width {

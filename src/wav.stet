@@ -1,4 +1,6 @@
 // Records what the player sounds like, as a WAV file.
+must only panic explicitly
+
 import ./player { Playback }
 import ./sector
 import ./timeline { SectorCount, sample_rate }
