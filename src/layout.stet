@@ -1,4 +1,6 @@
 // Where lyrics go on the screen. Lines take the four text rows in turn, and each is centered.
+must only panic explicitly
+
 import ./font { tiles_across, tiles_down }
 import ./screen { Area, Column, Pixels, Row }
 import ./song { Song }
@@ -6,9 +8,14 @@ import ./song { Song }
 pub const text_rows = 4
 
 // A line's text, and the tiles that it covers.
-pub data Place { text: Str, area: Area }
+pub type Place { pub readonly text: Str, pub readonly area: Area }
+  claim @area.right - @area.left + 1 == @text.size * tiles_across
+  claim @area.bottom - @area.top + 1 == tiles_down
+  claim every byte in @text.bytes { font.Letter.of(byte) is not none }
 
 pub fn place(song: Song, line_index: Size) -> Place {
+  require line_index < song.lines.size
+
   text = song.lines[line_index].text
   width = text.size * tiles_across
   left = (screen.columns - width) / 2
@@ -17,6 +24,8 @@ pub fn place(song: Song, line_index: Size) -> Place {
 }
 
 pub fn Place.area_of(self, syllable: song.Syllable) -> Area {
+  require syllable.after <= @text.size
+
   Area {
     ..@area,
     left: @area.left + syllable.first * tiles_across,
@@ -26,6 +35,8 @@ pub fn Place.area_of(self, syllable: song.Syllable) -> Area {
 
 // The pixels that belong in one tile of the line's area.
 pub fn Place.pixels(self, column: Column, row: Row) -> Pixels {
+  require @area.left <= column <= @area.right, @area.top <= row <= @area.bottom
+
   across = column - @area.left
   font.tile(@text[across / tiles_across], across % tiles_across, row - @area.top)
 }

@@ -7,6 +7,8 @@
 //
 // Nothing else keeps jobs in order. Where one has to follow another, it's listed later, and neither
 // end of its window is earlier, so it's placed second and can't find room before the first.
+must only panic explicitly
+
 part feasibility
 
 import ./channel { Channel, Window }
@@ -30,6 +32,14 @@ pub data Settings { allowance: Allowance, notice: SectorCount }
 
 pub type Task = draw | show | highlight(Syllable) | hide
 pub data Job { line_index: Size, task: Task, window: Window }
+
+spec fn belongs_to(job: Job, song: Song) -> Bool {
+  job.line_index < song.lines.size
+    and job.window.deadline < song.sector_count
+    and if job.task is :highlight(syllable) {
+      syllable.after <= song.lines[job.line_index].text.size
+    }
+}
 
 // The first job that missed its deadline, and how many commands it needed and found room for.
 pub data CannotFit { job: Job, needed: Size, room: Size }
@@ -64,6 +74,8 @@ pub fn plan(song: Song, settings: Settings) -> Channel {
 }
 
 fn send_jobs(edit channel: Channel, song: Song, jobs: [Job]) {
+  proved require channel.sectors.size == song.sector_count
+  proved require every job in jobs { belongs_to(job, song) }
   proved require every at, job in jobs {
     every earlier in jobs[..at] { earlier.window.deadline <= job.window.deadline }
   }
@@ -106,12 +118,16 @@ fn send_jobs(edit channel: Channel, song: Song, jobs: [Job]) {
 }
 
 fn send_sweeps(edit channel: Channel, song: Song) {
+  proved require channel.sectors.size == song.sector_count
+
   for index, line in song.lines { send_sweep(edit channel, line, layout.place(song, index)) }
 }
 
 // Sweeps the sung color across each syllable while it's held. Each step colors from the start of
 // the line, so it makes up for any that found no room.
 fn send_sweep(edit channel: Channel, line: Line, place: Place) {
+  proved require line.end() < channel.sectors.size and place.text == line.text
+
   var swept = place.area.left - 1
   for syllable in line.syllables {
     area = place.area_of(syllable)
@@ -128,6 +144,8 @@ fn send_sweep(edit channel: Channel, line: Line, place: Place) {
 fn exactly(sector: Size) -> Window { Window { release: sector, deadline: sector } }
 
 fn jobs_by_deadline(song: Song, notice: SectorCount) -> List<Job> {
+  claim every job in result { belongs_to(job, song) }
+
   var jobs = List<Job>()
   for line_index, line in song.lines {
     drawing = draw_window(song, line_index, notice)
@@ -145,6 +163,8 @@ fn jobs_by_deadline(song: Song, notice: SectorCount) -> List<Job> {
 }
 
 fn draw_window(song: Song, index: Size, notice: SectorCount) -> Window {
+  require index < song.lines.size
+
   line = song.lines[index]
   var release = 0
   if song.lines.get(index - text_rows) is some(occupant) { release = finish(occupant) }
@@ -158,6 +178,8 @@ fn draw_window(song: Song, index: Size, notice: SectorCount) -> Window {
 }
 
 fn show_window(song: Song, index: Size, drawing: Window) -> Window {
+  require index < song.lines.size
+
   var wanted = song.lines[index].start() - preview_time
   if song.lines.get(index - preview_lines) is some(earlier) {
     wanted = max(wanted, earlier.start())
@@ -167,6 +189,8 @@ fn show_window(song: Song, index: Size, drawing: Window) -> Window {
 }
 
 fn hide_window(song: Song, index: Size, notice: SectorCount) -> Window {
+  require index < song.lines.size
+
   line = song.lines[index]
   release = finish(line)
   var deadline = release + hide_time
@@ -192,6 +216,8 @@ fn finish(line: Line) -> Size {
 }
 
 fn commands_for(task: Task, place: Place) -> List<Command> {
+  proved require if task is :highlight(syllable) { syllable.after <= place.text.size }
+
   match task {
     :draw => tile_commands(place)
     :show => [:color(place.area, :waiting)]
@@ -202,13 +228,15 @@ fn commands_for(task: Task, place: Place) -> List<Command> {
 
 // Blank tiles are sent too, so a line never depends on what the memory held before.
 fn tile_commands(place: Place) -> List<Command> {
-  claim if place.area.bottom == place.area.top + 1 {
-    result.size == 2 * (place.area.right - place.area.left + 1)
-  }
+  claim result.size == 4 * place.text.size
 
   var commands = List<Command>()
-  for column in place.area.left..=place.area.right {
-    for row in place.area.top..=place.area.bottom {
+  for column in place.area.left..place.area.right + 1 {
+    invariant commands.size == 2 * (column - place.area.left)
+
+    for row in place.area.top..place.area.bottom + 1 {
+      invariant commands.size == 2 * (column - place.area.left) + row - place.area.top
+
       commands.push(:tile(column, row, place.pixels(column, row)))
     }
   }

@@ -1,4 +1,6 @@
 // Plays a planned side channel on the player's own screen, to check it before it goes on a disc.
+must only panic explicitly
+
 import ./contents { Mark }
 import ./layout { Place }
 import ./promises { frame_matches, has_received, is_ready, is_shown, matches_from, received }
@@ -12,6 +14,7 @@ pub fn highlights_are_ready(song: Song, sectors: [List<Command>]) -> Bool {
   var run = Run(sectors, 0)
   for index, line in song.lines {
     invariant run.sectors == sectors and run.entry == 0
+    invariant index == song.lines.size or run.next <= song.lines[index].start()
     invariant every done in 0..index {
       every syllable in song.lines[done].syllables {
         is_ready(sectors, done, song.lines[done].text, syllable)
@@ -21,6 +24,7 @@ pub fn highlights_are_ready(song: Song, sectors: [List<Command>]) -> Bool {
     place = layout.place(song, index)
     for at, syllable in line.syllables {
       invariant run.sectors == sectors and run.entry == 0
+      invariant run.next <= (line.syllables.get(at)?.start else line.end())
       invariant every done in 0..at { is_ready(sectors, index, line.text, line.syllables[done]) }
 
       run.play_until(syllable.start)
@@ -43,6 +47,7 @@ pub fn restarts_match(song: Song, sectors: [List<Command>]) -> Bool {
   var straight = Run(sectors, 0)
   for index, mark in song.marks {
     invariant straight.sectors == sectors and straight.entry == 0
+    invariant index == song.marks.size or straight.next <= song.marks[index].start
     invariant every done in 0..index {
       matches_from(sectors, song.marks[done].start, song.marks.get(index)?.start else sectors.size)
     }
@@ -59,7 +64,8 @@ pub fn restarts_match(song: Song, sectors: [List<Command>]) -> Bool {
 
 // After the first frame, only the tiles that a command names can have come to differ.
 fn restart_matches(edit straight: Run, mark: Mark, end: Size) -> Bool {
-  proved require straight.entry == 0
+  proved require straight.entry == 0 and straight.next <= mark.start <= end <= straight.sectors.size
+  claim straight.next <= end
   claim straight.sectors == old straight.sectors and straight.entry == 0
   claim if result { matches_from(straight.sectors, mark.start, end) }
 
@@ -68,6 +74,7 @@ fn restart_matches(edit straight: Run, mark: Mark, end: Size) -> Bool {
   for now in mark.start..end {
     invariant straight.sectors == sectors and straight.entry == 0
     invariant restarted.sectors == sectors and restarted.entry == mark.entry()
+    invariant straight.next <= now and restarted.next <= now
     invariant matches_from(sectors, mark.start, now)
 
     straight.play_until(now + 1)
@@ -110,6 +117,7 @@ fn Run.play_until(edit self, end: Size) {
 }
 
 fn shows(memory: Screen, place: Place, syllable: Syllable, ink: Ink) -> Bool {
+  require syllable.after <= place.text.size
   claim if result {
     every y in place.area.top..place.area.bottom + 1 {
       every x in place.area.left + 2 * syllable.first..place.area.left + 2 * syllable.after {

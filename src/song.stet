@@ -1,4 +1,6 @@
 // Reads a song file into a melody, lines of timed syllables, and marks. README.md has the format.
+must only panic explicitly
+
 import ./contents { Mark }
 import ./font
 import ./melody { Melody, Note }
@@ -98,7 +100,7 @@ type Parser {
   claim marks_avoid_lines(@marks, @lines)
   claim are_over_by(@lines, @marks, @melody.end_sector())
   claim if @phrase_start is some(first) {
-    every at in first..@melody.notes.size {
+    first <= @melody.notes.size and every at in first..@melody.notes.size {
       are_over_by(@lines, @marks, @melody.notes[at].start / samples_per_sector)
     }
   }
@@ -147,8 +149,14 @@ fn Parser.add_notes(edit self, words: [Str]) {
 // What's sung to one note: new letters of the line, or more of the syllable before.
 type Piece = letters(first: Size, after: Size) | hold
 
+spec fn are_pieces_of(pieces: [Piece], text: Str) -> Bool {
+  (every byte in text.bytes { font.Letter.of(byte) is not none }) and every piece in pieces {
+    if piece is :letters(first, after) { first < after <= text.size }
+  }
+}
+
 fn set_to_notes(words: [Str], notes: [Note], number: Size) -> Line {
-  proved require melody.are_in_order(notes)
+  proved require words.size > 0 and melody.are_in_order(notes)
   claim if succeeds {
     syllables_are_in_order(result.syllables)
       and notes.size > 0
@@ -168,6 +176,7 @@ fn set_to_notes(words: [Str], notes: [Note], number: Size) -> Line {
   var syllables = List<Syllable>()
   for at, piece in pieces {
     invariant syllables_are_in_order(syllables) and syllables.is_empty() == (at == 0)
+    invariant every syllable in syllables { syllable.after <= text.size }
     invariant if at > 0 {
       syllables[0].start == notes[0].start / samples_per_sector
         and syllables[syllables.size - 1].end == notes[at - 1].end / samples_per_sector
@@ -188,14 +197,23 @@ fn set_to_notes(words: [Str], notes: [Note], number: Size) -> Line {
 
 // Returns the text that's shown, and its pieces.
 fn split_words(words: [Str]) -> (Text, List<Piece>) {
+  claim if succeeds {
+    are_pieces_of(result.1, result.0) and (words.is_empty() or result.1.size > 0)
+  }
+
   var text = "", pieces = List<Piece>()
-  for word in words {
+  for at, word in words {
+    invariant are_pieces_of(pieces, text) and (at == 0 or pieces.size > 0)
+
     if word.bytes.any(byte => font.Letter.of(byte) is none) {
       complain("\"{word}\" can't be drawn, since the font has only printable ASCII")
     }
 
     var needs_space = not text.is_empty()
     for part in word.split('-') {
+      invariant are_pieces_of(pieces, text)
+      invariant pieces.size > 0 or _rest.remaining().size > 0
+
       if part == "_" {
         pieces.push(:hold)
       } else if part == "" {
