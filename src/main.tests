@@ -50,6 +50,17 @@ test "a line that cannot fit is named, and no disc is written" with scenarios {
   })
 }
 
+test "a highlight is never moved to make room for hiding the line before" with scenarios {
+  with_tool(() => {
+    write_file("b.song", "tempo 3000\nnotes r:99 C4\nwords a\nmark m\nnotes C4\nwords b")
+    expect run_command("pack b.song b.disc --allowance 1") == refused(
+      1,
+      `b.song:6: "b" cannot fit: highlighting it takes 1 command, and there's room for 0 `
+        + "from 0:02.00 to 0:02.00. The song would fit with --allowance 2.",
+    )
+  })
+}
+
 test "pack's other refusals" with scenarios {
   with_tool(() => {
     write_file("b.song", "notes C4\nwords la la")
@@ -94,6 +105,15 @@ test "the sound from a mark is the end of the whole sound" with scenarios {
     expect whole.size == 44 + 150 * 882
     expect whole[44..].find_where(byte => byte != 0) == 50 * 882 + 2
     expect bytes_of("end.wav")[44..] == whole[44 + 80 * 882..]
+  })
+}
+
+test "whatever fails, a recording is the old one or the new one" with scenarios {
+  set_time_limit(120s)
+  option = each("--audio", "--video")
+  with_packed_disc(() => {
+    write_file("out", "an older recording")
+    check_all_or_nothing("play a.disc --from again {option} out")
   })
 }
 
