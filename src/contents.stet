@@ -63,7 +63,6 @@ pub fn encode(contents: Contents) -> List<u8> {
     bytes.put_le32(u32(mark.start))
     bytes.extend(mark.name)
     bytes.grow_by(max_name_size - mark.name.size, 0)
-    prove bytes[..earlier.size] == earlier
     proof mark_reads_back(bytes[earlier.size..], mark)
   }
 
@@ -144,7 +143,4 @@ proof fn mark_reads_back(entry: [u8], mark: Mark) {
   require entry[4..4 + mark.name.size] == mark.name.bytes
   require every at in 4 + mark.name.size..mark_size { entry[at] == 0 }
   claim decode_mark(entry) == mark
-
-  prove every byte in mark.name.bytes { byte != 0 }
-  prove entry[4..].cut(0).0 == mark.name.bytes
 }

@@ -43,8 +43,6 @@ pub fn write<E>(song: Song, channel: Channel, add: fn([u8]) fails E) {
   table_of_contents = Contents { allowance, sector_count: song.sector_count, marks: song.marks }
   add_piece(contents.encode(table_of_contents), add)
   for number, commands in channel.sectors {
-    invariant add_piece.calls.size == 1 + number
-
     audio = synth.render(song.notes, number)
     add_piece(sector.encode(Sector { audio, commands }, number, allowance), add)
   }
@@ -127,9 +125,6 @@ pub fn Reader.decode(self, number: SectorNumber) -> Sector {
   allowance = @disc.contents.allowance
   size = sector.size(allowance)
   bytes = @bytes[(number - @first) * size..][..size]
-  prove every image: List<u8> {
-    if @agrees_with(image) { bytes == @disc.part(image, number, number + 1) }
-  }
 
   sector.decode(bytes, number, allowance) catch damage { fail BadSector { number, damage } }
 }

@@ -78,14 +78,6 @@ spec fn wastes_no_room(channel: Channel, song: Song, done: [Job], next: Job, sen
   }
 }
 
-proof fn unused_has_no_load(channel: Channel, from: Size) {
-  require is_unused(channel)
-  decreases max(channel.sectors.size - from, 0)
-  claim load(channel.sectors, from) == 0
-
-  if from < channel.sectors.size { unused_has_no_load(channel, from + 1) }
-}
-
 proof fn load_grows_by_one(was: [List<Command>], now: [List<Command>], chosen: Size, from: Int) {
   require was.size == now.size, chosen < was.size, from >= 0
   require every at in 0..was.size { now[at].size == was[at].size + Int(at == chosen) }
@@ -119,6 +111,8 @@ proof fn refusal_is_forced(
     refusal_is_forced(channel, song, jobs, at, sent, from - 1)
   } else {
     full_run_load(channel, from, to)
+
+    // More commands have to go in the run than it has room for.
     prove demand(song, jobs[..at + 1], from) > max(to - from + 1, 0) * channel.allowance
     prove every schedule: List<List<Size>> {
       not meets_deadlines(song, jobs, channel.allowance, schedule)
@@ -157,16 +151,10 @@ proof fn demand_needs_slots(
   if count > 0 {
     spec window = jobs[count - 1].window
     demand_needs_slots(song, jobs, allowance, schedule, count - 1, from, to)
-    owners_add_up(slots_in(schedule, from, to), count)
     if window.release >= from {
       wider_has_more(schedule, count - 1, window.release, window.deadline, from, to)
     }
   }
-}
-
-proof fn owners_add_up(slots: [Size], count: Int) {
-  claim slots.count(owner => owner < count)
-    == slots.count(owner => owner < count - 1) + slots.count(owner => owner == count - 1)
 }
 
 proof fn wider_has_more(

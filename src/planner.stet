@@ -83,11 +83,6 @@ fn send_jobs(edit channel: Channel, song: Song, jobs: [Job]) {
   claim if fails and is_unused(old channel) { no_order_fits(song, jobs, channel.allowance) }
 
   spec was_unused = is_unused(channel)
-  prove every from in 0..channel.sectors.size {
-    if was_unused { load(channel.sectors, from) == 0 }
-  } by {
-    unused_has_no_load(channel, from)
-  }
 
   for at, job in jobs {
     invariant if was_unused and at < jobs.size {
@@ -95,7 +90,6 @@ fn send_jobs(edit channel: Channel, song: Song, jobs: [Job]) {
     }
 
     commands = commands_for(job.task, layout.place(song, job.line_index))
-    prove commands.size == command_count(song, job)
     for sent, command in commands {
       invariant if was_unused { wastes_no_room(channel, song, jobs[..at], job, sent) }
 
@@ -235,8 +229,6 @@ fn tile_commands(place: Place) -> List<Command> {
     invariant commands.size == 2 * (column - place.area.left)
 
     for row in place.area.top..place.area.bottom + 1 {
-      invariant commands.size == 2 * (column - place.area.left) + row - place.area.top
-
       commands.push(:tile(column, row, place.pixels(column, row)))
     }
   }

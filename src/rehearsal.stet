@@ -46,7 +46,6 @@ pub fn restarts_match(song: Song, sectors: [List<Command>]) -> Bool {
 
   var straight = Run(sectors, 0)
   for index, mark in song.marks {
-    invariant straight.sectors == sectors and straight.entry == 0
     invariant index == song.marks.size or straight.next <= song.marks[index].start
     invariant every done in 0..index {
       matches_from(sectors, song.marks[done].start, song.marks.get(index)?.start else sectors.size)
@@ -107,11 +106,7 @@ fn Run.play_until(edit self, end: Size) {
   require @next <= end <= @sectors.size
   claim @next == end and @entry == old @entry and @sectors == old @sectors
 
-  for now in @next..end {
-    invariant has_received(@memory, @sectors, @entry, now)
-
-    @memory.apply_all(@sectors[now])
-  }
+  for now in @next..end { @memory.apply_all(@sectors[now]) }
 
   @next = end
 }

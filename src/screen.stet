@@ -72,15 +72,7 @@ pub fn Screen.apply_all(edit self, commands: [Command]) {
     }
   }
 
-  for at, command in commands {
-    invariant every y in 0..rows {
-      every x in 0..columns {
-        @tile(x, y) == tile_after_all(commands[..at], x, y, (old self).tile(x, y))
-      }
-    }
-
-    @apply(command)
-  }
+  for command in commands { @apply(command) }
 }
 
 fn color_row(edit tiles: [Tile; columns], area: Area, ink: Ink) {

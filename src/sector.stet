@@ -68,9 +68,6 @@ pub fn encode(sector: Sector, number: SectorNumber, allowance: Allowance) -> Lis
   bytes[..audio_size].copy_from(sector.audio)
   bytes[audio_size] = u8(sector.commands.size)
   for slot, command in sector.commands {
-    invariant bytes[..audio_size] == sector.audio and bytes[audio_size] == sector.commands.size
-    invariant every done in 0..slot { command_at(bytes, done) == sector.commands[done] }
-
     at = first_slot + slot * slot_size
     bytes[at..at + slot_size].copy_from(encode_command(command))
   }
