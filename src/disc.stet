@@ -63,6 +63,16 @@ pub fn BadSector.message(self) -> Text {
 }
 
 pub fn open(path: Path) -> Disc {
+  // The table is the one that the file begins with, and its sectors fill the rest of the file.
+  claim every image: List<u8> {
+    if succeeds and result.holds(image) {
+      image.size
+          == result.sectors_offset
+            + result.contents.sector_count * sector.size(result.contents.allowance)
+        and contents.decode(image[..result.sectors_offset]) == result.contents
+    }
+  }
+
   file = io.open(path)
   file_size = file.size()
   head = file.read_exact(0, contents.head_size) else fail contents.Damage.not_a_disc
