@@ -193,11 +193,13 @@ test "a line stays hidden until it's two lines away, unless its notice is longer
   }
 }
 
-// NOTES.md asks whether this should be so.
-test "a line isn't shown early just because the one sector that's left for that is full" {
-  three = "notes r:99\n" + ["a", "b", "c"].map(word => "notes C4:10\nwords {word}\n").join("")
-  expect misfit(three, 1, notice: 20) == "c"
-  expect misfit(three, 1, notice: each(19, 21)) is none
+test "a line is shown a sector early, if a highlight fills the sector in which it's due" {
+  // With a notice of 20, "c" is due in sector 99, where "a" lights up.
+  (notice, shown) = each((19, 100), (20, 98), (21, 98))
+  lines = ["a", "b", "c"].map(word => "notes C4:10\nwords {word}\n").join("")
+  tune = song.parse("tempo 3000\nnotes r:99\n{lines}")
+  views = watch(plan(tune, Settings { allowance: 1, notice }))
+  expect views.find_where(view => view[2].text == "c") == shown
 }
 
 test "a line that's drawn early stays hidden until it's near" {
