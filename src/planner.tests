@@ -64,8 +64,9 @@ fn longest_stay(tune: Song, index: Size, notice: Int) -> (Int, Int) {
 }
 
 // The jobs that NOTES.md asks for, in order of deadline. This uses none of the planner's functions
-// or constants, so that a window that's too narrow there isn't too narrow here.
-fn jobs_by_the_rules(tune: Song, notice: Int) -> List<Job> {
+// or constants, so that a window that's too narrow there isn't too narrow here. A line may be shown
+// `head_start` sectors before it's near.
+fn jobs_by_the_rules(tune: Song, notice: Int, head_start: Int) -> List<Job> {
   starts = tune.lines.map(line => line.syllables[0].start)
   finishes = tune.lines.map(line => {
     line.syllables.map(sung => max(sung.end - 1, sung.start + 1)).max() else panic("an empty line")
@@ -88,7 +89,7 @@ fn jobs_by_the_rules(tune: Song, notice: Int) -> List<Job> {
     }
 
     var tasks: List<(Task, Int, Int)> = [(:draw, drawable, due)]
-    tasks.push((:show, max(drawable, min(near, due)), due))
+    tasks.push((:show, max(drawable, min(near, due) - head_start), due))
     for sung in line.syllables { tasks.push((:highlight(sung), sung.start, sung.start)) }
     tasks.push((:hide, finished, gone))
     for (task, release, deadline) in tasks {
@@ -104,7 +105,7 @@ test "each job may use every sector that the rules allow it, and no other" (
   asked: Notice,
 ) {
   tune = song.parse(made_up_song(seed).source)
-  expect jobs_by_deadline(tune, asked.sectors()) == jobs_by_the_rules(tune, asked.sectors())
+  expect jobs_by_deadline(tune, asked.sectors()) == jobs_by_the_rules(tune, asked.sectors(), 0)
 }
 
 // By Hall's theorem, jobs fit in some order unless a stretch of sectors wholly contains the windows
@@ -128,7 +129,7 @@ test "a song is refused only if no order fits, and at the first job that's too m
 ) {
   tune = song.parse(made_up_song(seed).source)
   notice = asked.sectors()
-  jobs = jobs_by_the_rules(tune, notice)
+  jobs = jobs_by_the_rules(tune, notice, head_start: tune.sector_count)
   _ = plan(tune, Settings { allowance, notice }) catch missed {
     at = jobs.find(missed.job) else panic("the job isn't one of the song's")
     expect fit_in_some_order(tune, jobs[..at], allowance)
@@ -137,6 +138,22 @@ test "a song is refused only if no order fits, and at the first job that's too m
   }
 
   expect fit_in_some_order(tune, jobs, allowance)
+}
+
+fn fits(tune: Song, allowance: Allowance, notice: SectorCount) -> Bool {
+  _ = plan(tune, Settings { allowance, notice }) catch CannotFit(_) { return false }
+  true
+}
+
+// This knows nothing of windows. It tries the notices that make a line due as another lights up.
+test "asking for less notice never gets a song refused" (seed: u64) {
+  tune = song.parse(made_up_song(seed).source)
+  for index, line in tune.lines {
+    for earlier in tune.lines[..index].last_items(3) {
+      notice = line.start() - earlier.start()
+      if fits(tune, 1, notice + 1) { expect fits(tune, 1, notice) }
+    }
+  }
 }
 
 test "any Song is planned or refused, and never makes the planner panic" (
