@@ -3,7 +3,6 @@
 ## Open questions
 - May a player read anything before a restart point? If it may not, the screen has to be blank at every mark, and a chorus could never follow its verse without a pause. So it may: it starts with empty memory at most 4 seconds before the mark, and gives no sound or picture until the mark.
 - How long before its highlight does a singer need a syllable? The spec only says "before". The whole line is shown at least half a second ahead, and `--notice` changes that, down to one frame.
-- Should a line be shown a little early, if its song would otherwise be refused? Today it isn't, since it has to stay hidden until it's two lines away or its notice begins. So a quick line may have just one sector to be shown in. If that's full, as it can be at an allowance of 1, the song is refused, though it would fit with a slightly longer or shorter `--notice`. Rule 6 could be read as forbidding that.
 
 ## Rules that must always hold
 1. Every syllable is fully drawn and in view before its highlight begins. Otherwise no disc is made, and I'm told which line cannot fit.
@@ -18,7 +17,7 @@
 - A song's time is the disc's time. No silence is added at the start, and one second is added at the end.
 - Lines take the screen's four text rows in turn, and are centered. A line that's too wide is refused, not wrapped.
 - A line can't be drawn until the line four before it is finished, nor before the run-in of the last mark above it.
-- A drawn line stays hidden until it's at most two lines and six seconds away, unless `--notice` asks for more.
+- A drawn line stays hidden until it's at most two lines and six seconds away, unless `--notice` asks for more. That never gets a song refused. If the song can't afford it, all of its lines may be shown sooner, by the least time that makes it fit.
 - A line is hidden as its last note ends, or within half a second if the side channel is busy, and always by the next mark.
 - The sweep across a held syllable never gets a song refused. If the song can't afford a smooth one, all of its sweeps use only leftover room, and may jump or be left out.
 - `--notice` is rounded up to whole sectors.

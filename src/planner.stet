@@ -20,7 +20,8 @@ import ./sector { Allowance }
 import ./song { Line, Song, Syllable }
 import ./timeline { SectorCount, sectors_per_second }
 
-// Unless its notice is longer, a line waits hidden until it's this near, in lines and in time.
+// Unless its notice is longer, a line waits hidden until it's this near, in lines and in time. A
+// song that can't afford that gets a head start, and shows its lines that many sectors sooner.
 const preview_lines = 2
 const preview_time = 6 * sectors_per_second
 
@@ -52,25 +53,69 @@ pub fn plan(song: Song, settings: Settings) -> Channel {
       and promises.restarts_are_seamless(song, result.sectors)
   }
 
-  // A song is refused only if no order would send every job's commands inside its window.
-  claim if fails {
-    no_order_fits(song, jobs_by_deadline(song, settings.notice), settings.allowance)
-  }
+  claim if fails { is_impossible(song, settings) }
 
   // The sweep is decoration. It's smooth if it gets its room first, but a song that can't afford
   // that gives it only what's left over.
-  jobs = jobs_by_deadline(song, settings.notice)
+  plain = draft_with_least_head_start(song, settings)
   var channel = Channel(settings.allowance, song.sector_count)
   send_sweeps(edit channel, song)
+  jobs = jobs_by_deadline(song, settings.notice, plain.head_start)
   send_jobs(edit channel, song, jobs) catch CannotFit(_) {
-    channel = Channel(settings.allowance, song.sector_count)
-    send_jobs(edit channel, song, jobs)
+    channel = plain.channel
     send_sweeps(edit channel, song)
   }
 
   if not rehearsal.highlights_are_ready(song, channel.sectors) { panic("a syllable isn't ready") }
   if not rehearsal.restarts_match(song, channel.sectors) { panic("a restart changes the picture") }
   channel
+}
+
+// Whether no order would send every job's commands inside its window, however soon lines are shown.
+spec fn is_impossible(song: Song, settings: Settings) -> Bool {
+  jobs = jobs_by_deadline(song, settings.notice, head_start: song.sector_count)
+  no_order_fits(song, jobs, settings.allowance)
+}
+
+// A side channel that has every job's commands, and no sweeps.
+type Draft { head_start: Size, channel: Channel }
+
+fn draft_with_least_head_start(song: Song, settings: Settings) -> Draft {
+  claim if succeeds {
+    result.channel.allowance == settings.allowance
+      and result.channel.sectors.size == song.sector_count
+  }
+
+  claim if fails { is_impossible(song, settings) }
+
+  draft(song, settings, head_start: 0) catch CannotFit(_) {
+    var too_little = 0, best = draft(song, settings, head_start: song.sector_count)
+    while too_little + 1 < best.head_start {
+      middle = (too_little + best.head_start) / 2
+      best = draft(song, settings, middle) catch CannotFit(_) {
+        too_little = middle
+        continue
+      }
+    }
+
+    best
+  }
+}
+
+fn draft(song: Song, settings: Settings, head_start: Size) -> Draft {
+  claim if succeeds {
+    result.head_start == head_start
+      and result.channel.allowance == settings.allowance
+      and result.channel.sectors.size == song.sector_count
+  }
+
+  claim if fails {
+    no_order_fits(song, jobs_by_deadline(song, settings.notice, head_start), settings.allowance)
+  }
+
+  var channel = Channel(settings.allowance, song.sector_count)
+  send_jobs(edit channel, song, jobs_by_deadline(song, settings.notice, head_start))
+  Draft { head_start, channel }
 }
 
 fn send_jobs(edit channel: Channel, song: Song, jobs: [Job]) {
@@ -137,14 +182,15 @@ fn send_sweep(edit channel: Channel, line: Line, place: Place) {
 
 fn exactly(sector: Size) -> Window { Window { release: sector, deadline: sector } }
 
-fn jobs_by_deadline(song: Song, notice: SectorCount) -> List<Job> {
+fn jobs_by_deadline(song: Song, notice: SectorCount, head_start: Size) -> List<Job> {
   claim every job in result { belongs_to(job, song) }
 
   var jobs = List<Job>()
   for line_index, line in song.lines {
     drawing = draw_window(song, line_index, notice)
+    showing = show_window(song, line_index, notice, head_start)
     jobs.push(Job { line_index, task: :draw, window: drawing })
-    jobs.push(Job { line_index, task: :show, window: show_window(song, line_index, drawing) })
+    jobs.push(Job { line_index, task: :show, window: showing })
     for syllable in line.syllables {
       jobs.push(Job { line_index, task: :highlight(syllable), window: exactly(syllable.start) })
     }
@@ -171,7 +217,7 @@ fn draw_window(song: Song, index: Size, notice: SectorCount) -> Window {
   Window { release, deadline: line.start() - notice }
 }
 
-fn show_window(song: Song, index: Size, drawing: Window) -> Window {
+fn show_window(song: Song, index: Size, notice: SectorCount, head_start: Size) -> Window {
   require index < song.lines.size
 
   var wanted = song.lines[index].start() - preview_time
@@ -179,7 +225,8 @@ fn show_window(song: Song, index: Size, drawing: Window) -> Window {
     wanted = max(wanted, earlier.start())
   }
 
-  Window { ..drawing, release: max(drawing.release, min(wanted, drawing.deadline)) }
+  drawing = draw_window(song, index, notice)
+  Window { ..drawing, release: max(drawing.release, min(wanted, drawing.deadline) - head_start) }
 }
 
 fn hide_window(song: Song, index: Size, notice: SectorCount) -> Window {

@@ -40,11 +40,12 @@ test "a singer sees whole lines in time, and each syllable lights up on its note
   }
 
   // Nothing else is ever in view.
+  head_start = least_head_start(tune, allowance, notice)
   for row in 0..4 {
     var allowed = List.filled(views.size, List<Text>())
     for index in row..tune.lines.size by 4 {
       (from, until) = longest_stay(tune, index, notice)
-      for now in max(from, 0)..until { allowed[now].push(tune.lines[index].text) }
+      for now in max(from - head_start, 0)..until { allowed[now].push(tune.lines[index].text) }
     }
 
     for now, view in views {
@@ -103,9 +104,11 @@ fn jobs_by_the_rules(tune: Song, notice: Int, head_start: Int) -> List<Job> {
 test "each job may use every sector that the rules allow it, and no other" (
   seed: u64,
   asked: Notice,
+  head_start: u8,
 ) {
   tune = song.parse(made_up_song(seed).source)
-  expect jobs_by_deadline(tune, asked.sectors()) == jobs_by_the_rules(tune, asked.sectors(), 0)
+  expect jobs_by_deadline(tune, asked.sectors(), head_start)
+    == jobs_by_the_rules(tune, asked.sectors(), head_start)
 }
 
 // By Hall's theorem, jobs fit in some order unless a stretch of sectors wholly contains the windows
@@ -120,6 +123,15 @@ fn fit_in_some_order(tune: Song, jobs: [Job], allowance: Int) -> Bool {
 
     demand <= max(to - from + 1, 0) * allowance
   }))
+}
+
+fn least_head_start(tune: Song, allowance: Int, notice: Int) -> Int {
+  for head_start in 0..=tune.sector_count {
+    jobs = jobs_by_the_rules(tune, notice, head_start)
+    if fit_in_some_order(tune, jobs, allowance) { return head_start }
+  }
+
+  panic("the song doesn't fit")
 }
 
 test "a song is refused only if no order fits, and at the first job that's too much" (
@@ -217,6 +229,16 @@ test "a line is shown a sector early, if a highlight fills the sector in which i
   tune = song.parse("tempo 3000\nnotes r:99\n{lines}")
   views = watch(plan(tune, Settings { allowance: 1, notice }))
   expect views.find_where(view => view[2].text == "c") == shown
+}
+
+test "lines are shown no sooner than it takes to fit the song" {
+  // "c" is due as the last of five highlights in a row lights up.
+  lines = "notes C4:10 C4 C4 C4 C4 C4\nwords a-a-a-a-a-a\nnotes C4:350\nwords b\nnotes C4\nwords c"
+  tune = song.parse("tempo 3000\nnotes r:500\n{lines}")
+  views = watch(plan(tune, Settings { allowance: 1, notice: 351 }))
+  for row, shown in [144, 159, 509] {
+    expect views.find_where(view => view[row].text != "") == shown
+  }
 }
 
 test "a line that's drawn early stays hidden until it's near" {
