@@ -41,6 +41,21 @@ test "two hyphens show as one, and a hold shows as nothing" {
   expect line.syllables.map(sung => (sung.first, sung.after)) == [(0, 3), (3, 6), (6, 8), (9, 11)]
 }
 
+// The letters that light up with each syllable, when the words are set to this many notes.
+fn lit_letters(words: Str, note_count: Size) -> List<Text> {
+  line = parse("notes{" C4".repeat(note_count)}\nwords {words}").lines[0]
+  line.syllables.map(sung => copy line.text[sung.first..sung.after])
+}
+
+test "a dash between words is shown as it's written, and lights up with the syllable before" {
+  expect lit_letters("Hey - you", 2) == ["Hey -", "you"]
+  expect lit_letters("Hey _ -- you", 3) == ["Hey --", "you"]
+}
+
+test "a hyphen can be shown after a hold" {
+  expect lit_letters("well-_--known", 3) == ["well-", "known"]
+}
+
 test "a file from Windows, and an empty one" {
   expect parse("\u{feff}notes C4\r\nwords\tla\r\n") == parse("notes C4\nwords la")
   expect parse("") == Song { notes: [], lines: [], marks: [], sector_count: 50 }
