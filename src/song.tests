@@ -56,6 +56,42 @@ test "a hyphen can be shown after a hold" {
   expect lit_letters("well-_--known", 3) == ["well-", "known"]
 }
 
+// A word as it's written: hyphens, then syllables and holds with hyphens between, then hyphens.
+type Word { leading: Hyphens, parts: List<Part>, trailing: Hyphens }
+type Part { is_hold: Bool, extra_hyphens: Hyphens }
+type Hyphens = Int where 0 <= it <= 2
+
+test "words are shown as they're written, less their holds and a hyphen at each split" (
+  words: List<Word>,
+) {
+  var written = "a", shown = "a", note_count = 1
+  for word in words {
+    var spelling = "-".repeat(word.leading), letters = "-".repeat(word.leading)
+    for at, part in word.parts {
+      if at > 0 {
+        spelling.add("-".repeat(1 + part.extra_hyphens))
+        letters.add("-".repeat(part.extra_hyphens))
+      }
+
+      spelling.add(if part.is_hold { "_" } else { "o" })
+      if not part.is_hold { letters.add("o") }
+    }
+
+    ending = "-".repeat(word.trailing)
+    if shown.size + 1 + letters.size + ending.size > 40 { continue }
+    written.add(" {spelling}{ending}")
+    if letters + ending != "" { shown.add(" {letters}{ending}") }
+    note_count += word.parts.size
+  }
+
+  expect parse("notes{" C4".repeat(note_count)}\nwords {written}").lines[0].text == shown
+
+  // Each syllable lights up its own letter, and every hyphen lights up with some syllable.
+  lit = lit_letters(written, note_count)
+  expect lit.all(letters => letters.trim_chars(ascii_set("- ")).size == 1)
+  expect lit.join("").replace(" ", "") == shown.replace(" ", "")
+}
+
 test "a file from Windows, and an empty one" {
   expect parse("\u{feff}notes C4\r\nwords\tla\r\n") == parse("notes C4\nwords la")
   expect parse("") == Song { notes: [], lines: [], marks: [], sector_count: 50 }
