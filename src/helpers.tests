@@ -106,10 +106,10 @@ fn MadeUpSong.add_line(edit self, longest_note: Int, longest_syllable: Int) {
   @lines.push(Line { number: @source.count("\n"), text, syllables })
 }
 
-// What comes between two syllables. A hyphen can't be shown after a hold.
+// What comes between two syllables. A hyphen is only shown inside a word.
 fn MadeUpSong.joint_after(edit self, words: Str) -> Text {
   if @one_in(2) { return " " }
-  if @one_in(3) and not words.ends_with("_") { "--" } else { "-" }
+  if @one_in(3) and not words.trim_chars(joiners).ends_with(" ") { "--" } else { "-" }
 }
 
 // What can be read in one text row, and the ink of each column of tiles, of which a letter has two.

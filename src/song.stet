@@ -209,20 +209,24 @@ fn split_words(words: [Str]) -> (Text, List<Piece>) {
       complain("\"{word}\" can't be drawn, since the font has only printable ASCII")
     }
 
+    // Each empty part is a hyphen to show. A word of nothing but hyphens would have one too many.
+    spelling = if word.bytes.all(byte => byte == '-') { word.trim_prefix("-") } else { word }
     var needs_space = not text.is_empty()
-    for part in word.split('-') {
+    for part in spelling.split('-') {
       invariant are_pieces_of(pieces, text)
       invariant pieces.size > 0 or _rest.remaining().size > 0
 
       if part == "_" {
         pieces.push(:hold)
-      } else if part == "" {
-        some(:letters(first, after)) = pieces.pop() else complain("a - needs a syllable before it")
+        continue
+      }
+
+      if needs_space { text.push(' ') }
+      needs_space = false
+      if part == "" {
         text.push('-')
-        pieces.push(:letters(first, after + 1))
+        extend_last_syllable(edit pieces, text.size)
       } else {
-        if needs_space { text.push(' ') }
-        needs_space = false
         pieces.push(:letters(text.size, text.size + part.size))
         text.add(part)
       }
@@ -230,4 +234,15 @@ fn split_words(words: [Str]) -> (Text, List<Piece>) {
   }
 
   (text, pieces)
+}
+
+fn extend_last_syllable(edit pieces: [Piece], end: Size) {
+  for edit piece in reverse pieces {
+    if piece is :letters(first, _) {
+      piece = :letters(first, end)
+      return
+    }
+  }
+
+  complain("a - needs a syllable before it")
 }
