@@ -163,6 +163,14 @@ test "play's other refusals" with scenarios {
   })
 }
 
+test "the pictures aren't saved over the sound, on a disk that ignores case" with scenarios {
+  with_packed_disc(() => {
+    scenarios.main_host().edit_disk(disk => { disk.ignores_case = true })
+    expect run_command("play a.disc --audio out --video OUT")
+      == refused(2, "out and OUT are the same file")
+  })
+}
+
 test "a disc that's packed again during a play is heard whole, old or new" with scenarios {
   with_packed_disc(() => {
     write_file("b.song", "notes D4:4")
