@@ -26,4 +26,4 @@
 - Only the first line that cannot fit is named, along with the smallest allowance that fits the whole song, if there is one.
 - `--show-hidden` shows memory that a viewer never sees, so rule 3 doesn't cover it.
 - Damage is whatever a CRC-32 or an impossible value gives away. `play` stops at it and records nothing, but doesn't read or check sectors before its run-in. `info` checks them all.
-- Each output file is replaced whole or not at all. It can't be the input, the other output or a pipe, and a disc can't be read from a pipe.
+- Each output file is replaced whole or not at all. It can't be the input, the other output or a pipe, and a disc can't be read from a pipe. The sound is saved first, and stays if the pictures are then refused or can't be saved.

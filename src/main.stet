@@ -110,6 +110,8 @@ fn play(source: cli.File, options: Play) {
   playback = Playback(opened, options.from.map(name => find_mark(opened.contents.marks, name)))
   if options.audio is some(sound) { io.save_with(sound.path(), add => wav.record(playback, add)) }
   if options.video is some(pictures) {
+    // Now that the sound's file exists, a link or another spelling may turn out to lead to it.
+    if options.audio is some(sound) { require_different(sound, pictures) }
     io.save_with(pictures.path(), add => video.record(playback, options.show_hidden, add))
   }
 }
@@ -126,7 +128,7 @@ fn info(source: cli.File, options: Info) {
   })
 }
 
-// Keeps one file from being written over another, even if neither exists yet.
+// Keeps one file from being written over another. If neither exists yet, it only compares paths.
 fn require_different(a: cli.File, b: cli.File) {
   is_same_path = io.is_within(a.path(), b.path()) and io.is_within(b.path(), a.path())
   if is_same_path or io.is_same_file(a.path(), b.path()) {
