@@ -116,6 +116,11 @@ test mistake {
   "notes C4\nwords olé"          => `2: "olé" can't be drawn, since the font has only printable ASCII`
 }
 
+test "a comment doesn't swallow a song whose lines end with CR alone" {
+  expect mistake("# A title.\rnotes C4\rwords la\r")
+    == "1: a line has to end with LF or CR LF, not CR alone"
+}
+
 test "a row holds forty letters" {
   expect mistake("notes C4\nwords {"o".repeat(40)}") == "none"
   expect mistake("notes C4\nwords {"o".repeat(41)}")
