@@ -121,6 +121,35 @@ test "a comment doesn't swallow a song whose lines end with CR alone" {
     == "1: a line has to end with LF or CR LF, not CR alone"
 }
 
+table Ending | text: Str {
+  lf         | "\n"
+  cr_lf      | "\r\n"
+  cr_cr_lf   | "\r\r\n"
+  cr         | "\r"
+}
+
+test "however its comments end, a song is read whole or refused" (
+  seed: u64,
+  usual: Ending,
+  odd: Ending,
+  odd_line: u8,
+) {
+  lines = made_up_song(seed).source.lines().map(line => copy line)
+  var plain = "", mixed = ""
+  for at, line in lines {
+    ending = if at == odd_line % lines.size { odd } else { usual }
+    plain.add("# A comment.\n{line}\n")
+    mixed.add("# A comment.{ending.text}{line}{usual.text}")
+  }
+
+  read_back = parse(mixed) catch _ {
+    expect usual is :cr or odd is :cr
+    return
+  }
+
+  expect read_back == parse(plain)
+}
+
 test "a row holds forty letters" {
   expect mistake("notes C4\nwords {"o".repeat(40)}") == "none"
   expect mistake("notes C4\nwords {"o".repeat(41)}")
