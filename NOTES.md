@@ -16,6 +16,7 @@
 ## Other rules
 - A song's time is the disc's time. No silence is added at the start, and one second is added at the end.
 - Lines take the screen's four text rows in turn, and are centered. A line that's too wide is refused, not wrapped.
+- A song file's lines end with LF or CR LF. One with a CR in the middle of a line is refused.
 - A hyphen that splits nothing, such as a dash between words, is shown as it's written, and lights up with the syllable before it. A line can't begin with one.
 - `_` is a hold only if it stands alone between spaces or hyphens. Otherwise it's drawn, so punctuation goes before a hold, as in `star, _`.
 - A line can't be drawn until the line four before it is finished, nor before the run-in of the last mark above it.

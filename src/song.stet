@@ -111,6 +111,7 @@ spec fn are_over_by(lines: [Line], marks: [Mark], sector: Int) -> Bool {
 
 fn Parser.read_line(edit self, bytes: [u8], number: Size) {
   text = bytes.utf8() else complain("the line isn't UTF-8")
+  if text.trim().has('\r') { complain("a line has to end with LF or CR LF, not CR alone") }
   words = text.trim_prefix("\u{feff}").words().list()
   if words.is_empty() or words[0].starts_with("#") { return }
 
