@@ -2,7 +2,7 @@
 
 ## Open questions
 - Should a disc that's pieced together from two packs count as damaged? Today it may not, since a sector's checksum covers its place but not which disc it's from. So if a copy in place stops halfway, or a download is resumed after the song was edited, and the size is the same, the mix can play with no warning: "star" and "moon" came out as "ston". Rule 7 could be read as forbidding that. Mending it takes a new format, with a fingerprint of the disc in every checksum, and old discs would have to be packed again.
-- May a player read anything before a restart point? If it may not, the screen has to be blank at every mark, and a chorus could never follow its verse without a pause. So it may: it starts with empty memory at most 4 seconds before the mark, and gives no sound or picture until the mark. The price is that a line that begins at a mark can never have 4 seconds of `--notice`, at any allowance. Only a rest after the mark, or a longer run-in, would allow that.
+- May a player read anything before a restart point? If it may not, the screen has to be blank at every mark, and a chorus could never follow its verse without a pause. So it may: it starts with empty memory at most 4 seconds before the mark, and gives no sound or picture until the mark. The price is that a line that begins at a mark can never have more than 4 seconds of `--notice`, at any allowance. Only a rest after the mark, or a longer run-in, would allow that.
 - How long before its highlight does a singer need a syllable? The spec only says "before". The whole line is shown at least half a second ahead, and `--notice` changes that, down to one frame.
 
 ## Rules that must always hold

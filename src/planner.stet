@@ -55,12 +55,13 @@ pub fn plan(song: Song, settings: Settings) -> Channel {
 
   claim if fails { is_impossible(song, settings) }
 
+  plain = draft_with_least_head_start(song, settings)
+  jobs = jobs_by_deadline(song, settings.notice, plain.head_start)
+
   // The sweep is decoration. It's smooth if it gets its room first, but a song that can't afford
   // that gives it only what's left over.
-  plain = draft_with_least_head_start(song, settings)
   var channel = Channel(settings.allowance, song.sector_count)
   send_sweeps(edit channel, song)
-  jobs = jobs_by_deadline(song, settings.notice, plain.head_start)
   send_jobs(edit channel, song, jobs) catch CannotFit(_) {
     channel = plain.channel
     send_sweeps(edit channel, song)

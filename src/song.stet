@@ -36,7 +36,9 @@ pub type Song {
   claim marks_are_in_order(@marks)
   claim marks_avoid_lines(@marks, @lines)
   // They're all over before the run-out.
-  claim every note in @notes { note.end / samples_per_sector + melody.run_out <= @sector_count }
+  claim every note in @notes {
+    note.end / samples_per_sector + melody.run_out <= @sector_count
+  }
   claim every line in @lines { line.end() + melody.run_out <= @sector_count }
   claim every mark in @marks { mark.start + melody.run_out <= @sector_count }
 
