@@ -128,6 +128,25 @@ test "a scratched sector is named, and nothing is recorded" with scenarios {
   })
 }
 
+// Returns the disc that a song packs to.
+fn packed(source: Str, options: Str = "") -> List<u8> {
+  write_file("b.song", source)
+  expect run_command("pack b.song b.disc {options}") == CommandResult {}
+  bytes_of("b.disc")
+}
+
+test "a download that's resumed after the song was edited is a damaged disc" with scenarios {
+  edited = each("notes r:4\nnotes C4\nwords moon", "notes r:4\nnotes D4\nwords star")
+  with_tool(() => {
+    write_file("a.disc", packed("notes r:4\nnotes C4\nwords star")[..4096] + packed(edited)[4096..])
+    for command in ["info a.disc", "play a.disc --audio out", "play a.disc --video out"] {
+      expect run_command(command)
+        == refused(1, "a.disc: sector 4, at 0:00.08: its checksum is wrong")
+      expect read_file_bytes("out") is none
+    }
+  })
+}
+
 test "a restart reads its four seconds of run-in, and nothing before" with scenarios {
   (scratched, exit_code) = each((49, 0), (50, 1))
   with_tool(() => {
