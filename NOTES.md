@@ -1,7 +1,6 @@
 # Notes
 
 ## Open questions
-- Should a disc that's pieced together from two packs count as damaged? Today it may not, since a sector's checksum covers its place but not which disc it's from. So if a copy in place stops halfway, or a download is resumed after the song was edited, and the size is the same, the mix can play with no warning: "star" and "moon" came out as "ston". Rule 7 could be read as forbidding that. Mending it takes a new format, with a fingerprint of the disc in every checksum, and old discs would have to be packed again.
 - May a player read anything before a restart point? If it may not, the screen has to be blank at every mark, and a chorus could never follow its verse without a pause. So it may: it starts with empty memory at most 4 seconds before the mark, and gives no sound or picture until the mark. The price is that a line that begins at a mark can never have more than 4 seconds of `--notice`, at any allowance. Only a rest after the mark, or a longer run-in, would allow that.
 - How long before its highlight does a singer need a syllable? The spec only says "before". The whole line is shown at least half a second ahead, and `--notice` changes that, down to one frame.
 
@@ -13,6 +12,8 @@
 5. I never see a half-drawn line, or the remains of an old one.
 6. My song isn't refused if some other order of its commands would have met every deadline.
 7. A damaged disc is reported. It's never played wrongly, and never crashes the player.
+8. A disc pieced together from different packs is never played as if it were whole, wherever the join falls in what's read.
+9. A disc just as `pack` wrote it is never refused, from its start or from any mark.
 
 ## Other rules
 - A song's time is the disc's time. No silence is added at the start, and one second is added at the end.
@@ -28,4 +29,6 @@
 - Only the first line that cannot fit is named, along with the smallest allowance that fits the whole song, if there is one.
 - `--show-hidden` shows memory that a viewer never sees, so rule 3 doesn't cover it.
 - Damage is whatever a CRC-32 or an impossible value gives away. `play` stops at it and records nothing, but doesn't read or check sectors before its run-in. `info` checks them all.
+- A sector is damaged if it's from a different pack than the table of contents, whether they differ in words, sound, timing, marks or options. It's named as having a wrong checksum. A mix that has the wrong size, or a join inside its table, is refused for that before any sector is read.
+- Packing a song again with the same options gives the same bytes. So does an edit or an option that changes nothing on the disc, and those count as one pack.
 - Each output file is replaced whole or not at all. It can't be the input, the other output or a pipe, and a disc can't be read from a pipe. The sound is saved first, and stays if the pictures are then refused or can't be saved.

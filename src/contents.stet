@@ -1,9 +1,10 @@
 // The table of contents, which comes before a disc's sectors.
 //
-//   5 bytes    "SING" and the format's version, which is the byte 1
+//   5 bytes    "SING" and the format's version, which is the byte 2
 //   1 byte     the allowance
 //   4 bytes    how many sectors there are
 //   4 bytes    how many marks there are
+//   4 bytes    the disc's fingerprint, which is part of each sector's checksum
 //   32 bytes   for each mark: its sector in 4 bytes, and its name, padded with zeros
 //   4 bytes    the CRC-32 of the bytes above
 //
@@ -11,11 +12,11 @@
 must not panic
 
 import crc
-import ./sector { Allowance }
+import ./sector { Allowance, Fingerprint }
 import ./timeline { SectorCount, SectorNumber }
 
-const signature: [u8; 5] = ['S', 'I', 'N', 'G', 1]
-pub const head_size = 14
+const signature: [u8; 5] = ['S', 'I', 'N', 'G', 2]
+pub const head_size = 18
 const mark_size = 32
 const checksum_size = 4
 pub const max_size = head_size + Int(u32.max_value()) * mark_size + checksum_size
@@ -31,7 +32,13 @@ pub type Name = Text where 1 <= it.size <= max_name_size, it.bytes.all(c => name
 
 // A restart point. `start` is the first sector that's seen and heard.
 pub data Mark { name: Name, start: SectorNumber }
-pub data Contents { allowance: Allowance, sector_count: SectorCount, marks: List<Mark> }
+
+pub data Contents {
+  allowance: Allowance,
+  sector_count: SectorCount,
+  marks: List<Mark>,
+  fingerprint: Fingerprint,
+}
 
 pub table Damage | message: Str {
   not_a_disc     | "it isn't a sing-along disc"
@@ -55,6 +62,7 @@ pub fn encode(contents: Contents) -> List<u8> {
   bytes.push(u8(contents.allowance))
   bytes.put_le32(u32(contents.sector_count))
   bytes.put_le32(u32(contents.marks.size))
+  bytes.put_le32(contents.fingerprint)
   for at, mark in contents.marks {
     invariant bytes.size == head_size + at * mark_size and has_head(bytes, contents)
     invariant every done in 0..at { mark_at(bytes, done) == contents.marks[done] }
@@ -106,7 +114,7 @@ pub fn decode(bytes: [u8]) -> Contents {
     marks.push(mark)
   }
 
-  Contents { allowance, sector_count, marks }
+  Contents { allowance, sector_count, marks, fingerprint: bytes.load_le32(14) }
 }
 
 fn decode_mark(entry: [u8]) -> Mark? {
@@ -130,6 +138,7 @@ spec fn has_head(bytes: [u8], contents: Contents) -> Bool {
     and bytes[5] == contents.allowance
     and bytes.load_le32(6) == contents.sector_count
     and bytes.load_le32(10) == contents.marks.size
+    and bytes.load_le32(14) == contents.fingerprint
 }
 
 spec fn mark_at(bytes: [u8], at: Int) -> Mark? {

@@ -2,11 +2,12 @@
 must only panic explicitly
 
 import io
+import xxh
 import ./channel { Channel }
 import ./contents { Contents }
 import ./promises
 import ./screen { Command }
-import ./sector { Sector }
+import ./sector { Fingerprint, Sector }
 import ./song { Song }
 import ./synth
 import ./timeline { SectorNumber }
@@ -31,21 +32,59 @@ pub fn write<E>(song: Song, channel: Channel, add: fn([u8]) fails E) {
       listed.allowance == channel.allowance
         and listed.sector_count == song.sector_count
         and listed.marks == song.marks
+        and listed.fingerprint == fingerprint_of(song, channel)
     } else {
       number < song.sector_count
         and bytes.size == sector.size(channel.allowance)
-        and sector.is_intact(bytes, number)
+        and sector.is_intact(bytes, number, fingerprint_of(song, channel))
         and sector.carries(bytes, channel.sectors[number])
     }
   }
 
-  allowance = channel.allowance
-  table_of_contents = Contents { allowance, sector_count: song.sector_count, marks: song.marks }
-  add_piece(contents.encode(table_of_contents), add)
-  for number, commands in channel.sectors {
-    audio = synth.render(song.notes, number)
-    add_piece(sector.encode(Sector { audio, commands }, number, allowance), add)
+  fingerprint = fingerprint_of(song, channel)
+  add_piece(table_bytes(song, channel, fingerprint), add)
+  for number in 0..song.sector_count {
+    add_piece(sector_bytes(song, channel, number, fingerprint), add)
   }
+}
+
+// Hashes the whole disc, as it would be with a fingerprint of 0. A CRC-32 wouldn't do, since that
+// of a piece that ends with its own CRC-32 doesn't depend on what the piece holds.
+fn fingerprint_of(song: Song, channel: Channel) -> Fingerprint {
+  require song.marks.size <= u32.max_value(), channel.sectors.size == song.sector_count
+
+  var hash = xxh.Xxh64.new()
+  hash.add(table_bytes(song, channel, 0))
+  for number in 0..song.sector_count { hash.add(sector_bytes(song, channel, number, 0)) }
+  u32.wrap(hash.digest())
+}
+
+fn table_bytes(song: Song, channel: Channel, fingerprint: Fingerprint) -> List<u8> {
+  require song.marks.size <= u32.max_value()
+
+  contents.encode(Contents {
+    allowance: channel.allowance,
+    sector_count: song.sector_count,
+    marks: song.marks,
+    fingerprint,
+  })
+}
+
+fn sector_bytes(
+  song: Song,
+  channel: Channel,
+  number: SectorNumber,
+  fingerprint: Fingerprint,
+) -> List<u8> {
+  require number < channel.sectors.size
+
+  audio = synth.render(song.notes, number)
+  sector.encode(
+    Sector { audio, commands: channel.sectors[number] },
+    number,
+    channel.allowance,
+    fingerprint,
+  )
 }
 
 // A claim can name this function's calls, though not a callback's.
@@ -136,7 +175,9 @@ pub fn Reader.decode(self, number: SectorNumber) -> Sector {
   size = sector.size(allowance)
   bytes = @bytes[(number - @first) * size..][..size]
 
-  sector.decode(bytes, number, allowance) catch damage { fail BadSector { number, damage } }
+  sector.decode(bytes, number, allowance, @disc.contents.fingerprint) catch damage {
+    fail BadSector { number, damage }
+  }
 }
 
 // Whether every read of the disc's file has agreed with these bytes.
@@ -150,7 +191,7 @@ pub spec fn Reader.agrees_with(self, image: [u8]) -> Bool {
 pub spec fn Disc.has_sector(self, image: [u8], number: Int, expected: Sector) -> Bool {
   bytes = @part(image, number, number + 1)
   0 <= number < timeline.max_sectors
-    and sector.is_intact(bytes, number)
+    and sector.is_intact(bytes, number, @contents.fingerprint)
     and bytes[..sector.audio_size] == expected.audio
     and sector.carries(bytes, expected.commands)
 }

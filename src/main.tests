@@ -24,7 +24,7 @@ fn refused(exit_code: u8, message: Str) -> CommandResult {
 test "pack writes a table of contents and a sector for each 20 ms" with scenarios {
   with_tool(() => {
     expect run_command("pack a.song a.disc") == CommandResult {}
-    expect read_file_bytes("a.disc")?.size == 50 + 150 * 909
+    expect read_file_bytes("a.disc")?.size == 54 + 150 * 909
   })
 }
 
@@ -119,7 +119,7 @@ test "whatever fails, a recording is the old one or the new one" with scenarios 
 
 test "a scratched sector is named, and nothing is recorded" with scenarios {
   with_packed_disc(() => {
-    scratch_disc(50 + 149 * 909)
+    scratch_disc(54 + 149 * 909)
     for option in ["--audio", "--video"] {
       expect run_command("play a.disc {option} out")
         == refused(1, "a.disc: sector 149, at 0:02.98: its checksum is wrong")
@@ -147,12 +147,16 @@ test "a download that's resumed after the song was edited is a damaged disc" wit
   })
 }
 
+test "a song that's packed again with the same options gives the same bytes" with scenarios {
+  with_packed_disc(() => { expect packed(ditty) == bytes_of("a.disc") })
+}
+
 test "a restart reads its four seconds of run-in, and nothing before" with scenarios {
   (scratched, exit_code) = each((49, 0), (50, 1))
   with_tool(() => {
     write_file("a.song", "tempo 60\nnotes r:5\nmark late")
     expect run_command("pack a.song a.disc") == CommandResult {}
-    scratch_disc(50 + scratched * 909)
+    scratch_disc(54 + scratched * 909)
     expect run_command("play a.disc --audio a.wav --from late").exit_code == exit_code
   })
 }
@@ -220,7 +224,7 @@ test "info sums up a disc, or lists its commands" with scenarios {
       "0:00.64 color 41,1 to 42,2 hidden",
     ]
 
-    scratch_disc(50)
+    scratch_disc(54)
     expect run_command("info a.disc")
       == refused(1, "a.disc: sector 0, at 0:00.00: its checksum is wrong")
   })

@@ -64,7 +64,7 @@ test "a disc whose sectors are swapped is reported, and neither is played" {
   first = each(0, 127, 148)
   _ = packed(song.parse("tempo 60\nnotes r:2"), 1, 1)
   var bytes = io.read("a.disc")
-  for at in 18 + first * 898..18 + (first + 1) * 898 { bytes.swap(at, at + 898) }
+  for at in 22 + first * 898..22 + (first + 1) * 898 { bytes.swap(at, at + 898) }
   io.save("a.disc", bytes)
 
   var presented = 0
@@ -78,6 +78,6 @@ test "a disc whose sectors are swapped is reported, and neither is played" {
 
 test "a disc that's cut short after it's opened is reported" {
   opened = packed(song.parse("tempo 60\nnotes r:2"), 1, 1)
-  io.open_to_write("a.disc").resize(18 + 149 * 898)
+  io.open_to_write("a.disc").resize(22 + 149 * 898)
   expect frames(opened, none) fails contents.Damage(:wrong_size)
 }

@@ -3,14 +3,15 @@
 //   882 bytes   441 samples, signed and of 16 bits
 //   1 byte      how many of the slots are in use
 //   11 bytes    for each slot. There are as many slots as the allowance, and a spare one is zeros
-//   4 bytes     the CRC-32 of the bytes above, started from the sector's number
+//   4 bytes     the CRC-32 of the bytes above, started from the sector's number, XOR the fingerprint
 //
 // A slot holds one command:
 //
 //   'T', column, row, 8 bytes of pixels
 //   'C', left, top, right, bottom, ink, 5 zeros
 //
-// Numbers are little-endian. Starting the CRC from the sector's number catches a misplaced sector.
+// Numbers are little-endian. Starting the CRC from the sector's number catches a misplaced sector,
+// and the fingerprint, which is in the table of contents, catches one from another disc.
 must not panic
 
 import crc
@@ -27,6 +28,9 @@ const checksum_size = 4
 pub type Allowance = Int where 1 <= it <= max_allowance, "has to be from 1 to 8"
 pub data Sector { audio: [u8], commands: List<Command> }
 
+// A hash of all that's on a disc, which ties its sectors to its table of contents.
+pub type Fingerprint = u32
+
 pub table Damage | message: Str {
   bad_checksum   | "its checksum is wrong"
   over_allowance | "it has more commands than its allowance"
@@ -35,11 +39,11 @@ pub table Damage | message: Str {
 
 pub fn size(allowance: Allowance) -> Size { first_slot + allowance * slot_size + checksum_size }
 
-// Whether the bytes end with the right checksum for a sector of this number.
-pub spec fn is_intact(bytes: [u8], number: SectorNumber) -> Bool {
+// Whether the bytes end with the right checksum for a sector of this number, on this disc.
+pub spec fn is_intact(bytes: [u8], number: SectorNumber, fingerprint: Fingerprint) -> Bool {
   end = bytes.size - checksum_size
   first_slot <= end <= size(max_allowance)
-    and bytes.load_le32(end) == crc.crc32(u32(number), bytes[..end])
+    and bytes.load_le32(end) == checksum(bytes[..end], number, fingerprint)
 }
 
 // Whether a sector's bytes have just these commands in their side channel.
@@ -55,14 +59,19 @@ spec fn command_at(bytes: [u8], slot: Int) -> Command? {
   decode_command(bytes[at..at + slot_size])
 }
 
-pub fn encode(sector: Sector, number: SectorNumber, allowance: Allowance) -> List<u8> {
+pub fn encode(
+  sector: Sector,
+  number: SectorNumber,
+  allowance: Allowance,
+  fingerprint: Fingerprint,
+) -> List<u8> {
   require sector.audio.size == audio_size, sector.commands.size <= allowance
   claim result.size == size(allowance)
 
   // A sector reads back as it was written.
-  claim is_intact(result, number) and carries(result, sector.commands)
+  claim is_intact(result, number, fingerprint) and carries(result, sector.commands)
   claim result[..audio_size] == sector.audio
-  claim decode(result, number, allowance) == sector
+  claim decode(result, number, allowance, fingerprint) == sector
 
   var bytes = List.filled(size(allowance) - checksum_size, u8(0))
   bytes[..audio_size].copy_from(sector.audio)
@@ -72,26 +81,39 @@ pub fn encode(sector: Sector, number: SectorNumber, allowance: Allowance) -> Lis
     bytes[at..at + slot_size].copy_from(encode_command(command))
   }
 
-  bytes.put_le32(crc.crc32(u32(number), bytes))
+  bytes.put_le32(checksum(bytes, number, fingerprint))
   bytes
 }
 
-pub fn decode(bytes: [u8], number: SectorNumber, allowance: Allowance) -> Sector {
+pub fn decode(
+  bytes: [u8],
+  number: SectorNumber,
+  allowance: Allowance,
+  fingerprint: Fingerprint,
+) -> Sector {
   require bytes.size == size(allowance)
   claim if succeeds {
     result.commands.size <= allowance and result.audio == bytes[..audio_size]
   }
 
   // A sector is accepted just if its checksum is right and its commands are possible ones.
-  claim if succeeds { is_intact(bytes, number) and carries(bytes, result.commands) }
+  claim if succeeds {
+    is_intact(bytes, number, fingerprint) and carries(bytes, result.commands)
+  }
+
   claim every written: List<Command> {
-    if is_intact(bytes, number) and carries(bytes, written) and written.size <= allowance {
+    if is_intact(bytes, number, fingerprint)
+        and carries(bytes, written)
+        and written.size <= allowance {
       succeeds and result.commands == written
     }
   }
 
   end = bytes.size - checksum_size
-  if bytes.load_le32(end) != crc.crc32(u32(number), bytes[..end]) { fail Damage.bad_checksum }
+  if bytes.load_le32(end) != checksum(bytes[..end], number, fingerprint) {
+    fail Damage.bad_checksum
+  }
+
   used = Int(bytes[audio_size])
   if used > allowance { fail Damage.over_allowance }
 
@@ -106,6 +128,10 @@ pub fn decode(bytes: [u8], number: SectorNumber, allowance: Allowance) -> Sector
   }
 
   Sector { audio: bytes[..audio_size], commands }
+}
+
+fn checksum(bytes: [u8], number: SectorNumber, fingerprint: Fingerprint) -> u32 {
+  crc.crc32(u32(number), bytes) ^ fingerprint
 }
 
 fn encode_command(command: Command) -> [u8; slot_size] {

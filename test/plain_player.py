@@ -15,13 +15,13 @@ def play(path):
     marks, sounds, frames = {}, [], []
     shapes, inks, canvas = {}, {}, bytearray(BACKDROP)
     with open(path, "rb") as disc:
-        allowance, sector_count, mark_count = struct.unpack("<5xBII", disc.read(14))
+        allowance, sector_count, mark_count, fingerprint = struct.unpack("<5xBIII", disc.read(18))
         for start, name in struct.iter_unpack("<I28s", disc.read(32 * mark_count)):
             marks[name.rstrip(b"\0").decode()] = start
         disc.read(4)
         for number in range(sector_count):
             sector = disc.read(883 + 11 * allowance)
-            assert disc.read(4) == struct.pack("<I", zlib.crc32(sector, number))
+            assert disc.read(4) == struct.pack("<I", zlib.crc32(sector, number) ^ fingerprint)
             assert sector[882] <= allowance
             for slot in range(sector[882]):
                 for place in apply(sector[883 + 11 * slot :][:11], shapes, inks):

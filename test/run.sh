@@ -4,4 +4,4 @@ set -e
 songs=$(dirname "$0")/../songs
 
 "$PROGRAM" pack "$songs/twinkle.song" twinkle.disc
-test "$(wc -c < twinkle.disc)" -eq $((18 + 3 * 32 + 1420 * 909))
+test "$(wc -c < twinkle.disc)" -eq $((22 + 3 * 32 + 1420 * 909))
