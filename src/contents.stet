@@ -16,6 +16,7 @@ import ./sector { Allowance, Fingerprint }
 import ./timeline { SectorCount, SectorNumber }
 
 const signature: [u8; 5] = ['S', 'I', 'N', 'G', 2]
+const old_signature: [u8; 5] = ['S', 'I', 'N', 'G', 1]  // Those discs have no fingerprint.
 pub const head_size = 18
 const mark_size = 32
 const checksum_size = 4
@@ -42,6 +43,7 @@ pub data Contents {
 
 pub table Damage | message: Str {
   not_a_disc     | "it isn't a sing-along disc"
+  old_format     | "it's in an old format, so pack it again"
   bad_contents   | "its table of contents is damaged"
   wrong_size     | "its size isn't the one that its table of contents gives"
 }
@@ -79,8 +81,10 @@ pub fn encode(contents: Contents) -> List<u8> {
   bytes
 }
 
-// Returns the size of the whole table, given at least its first `head_size` bytes.
+// Returns the size of the whole table, given at least the file's first `head_size` bytes, or all of
+// a shorter file.
 pub fn size(head: [u8]) -> Size {
+  if head.starts_with(old_signature) { fail Damage.old_format }
   if head.size < head_size or not head.starts_with(signature) { fail Damage.not_a_disc }
   head_size + Int(head.load_le32(10)) * mark_size + checksum_size
 }

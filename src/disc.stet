@@ -114,8 +114,7 @@ pub fn open(path: Path) -> Disc {
 
   file = io.open(path)
   file_size = file.size()
-  head = file.read_exact(0, contents.head_size) else fail contents.Damage.not_a_disc
-  sectors_offset = contents.size(head)
+  sectors_offset = contents.size(read_part(file, 0, min(file_size, contents.head_size)))
   if sectors_offset > file_size { fail contents.Damage.wrong_size }
 
   listed = contents.decode(read_part(file, 0, sectors_offset))

@@ -186,6 +186,18 @@ test "play's other refusals" with scenarios {
   })
 }
 
+test "a file that begins as an old disc does has to be packed again" with scenarios {
+  rest = each("", "\u{2}".repeat(12), " and then the rest of an old disc\n")
+  with_tool(() => {
+    write_file("old.disc", "SING\u{1}{rest}")
+    for command in ["info old.disc", "info old.disc --commands", "play old.disc --audio a.wav"] {
+      expect run_command(command) == refused(1, "old.disc: it's in an old format, so pack it again")
+    }
+
+    expect read_file_bytes("a.wav") is none
+  })
+}
+
 test "the pictures aren't saved over the sound, on a disk that ignores case" with scenarios {
   with_packed_disc(() => {
     scenarios.main_host().edit_disk(disk => { disk.ignores_case = true })
