@@ -50,6 +50,57 @@ test "a line that cannot fit is named, and no disc is written" with scenarios {
   })
 }
 
+test "a line that's too near its mark needs a rest after the mark" with scenarios {
+  with_tool(() => {
+    write_file("a.song", "notes r:40\nmark chorus\nnotes C4\nwords hello\n")
+    expect run_command("pack a.song a.disc --notice 5s") == refused(
+      1,
+      `a.song:4: "hello" cannot fit: it's sung at 0:20.00 and can't be drawn until 0:16.00, `
+        + "which is too little notice. No allowance fits the whole song: add a rest after mark "
+        + "chorus, or lower --notice.",
+    )
+
+    write_file("a.song", "notes r:40\nmark chorus\nnotes r:3 C4\nwords hello\n")
+    expect run_command("pack a.song a.disc --notice 5s") == CommandResult {}
+    expect run_command("info a.disc").stdout.lines() == [
+      "length     0:23.00 (1150 sectors)",
+      "allowance  2",
+      "commands   20 tile and 13 color, in 2300 slots",
+      "load       0 in 1,127 sectors",
+      "load       1 in 13 sectors",
+      "load       2 in 10 sectors",
+      "mark       0:20.00 chorus",
+    ]
+  })
+}
+
+test "the advice names the last mark since the line before, unless an allowance fits"
+    with scenarios {
+  (source, notice, ending) = each(
+    (
+      "notes r:20 C4\nwords one\nmark solo\nnotes E4:20\nmark verse2\nnotes G4\nnotes C4\nwords two\n",
+      "5s",
+      "add a rest after mark verse2, or lower --notice.",
+    ),
+    (
+      "notes r:20\nmark verse\n"
+        + ["one", "two", "three", "four", "five"].map(word => "notes C4\nwords {word}\n").join(""),
+      "3s",
+      "add a rest before this line, or lower --notice.",
+    ),
+    (
+      "notes r:40\nmark chorus\nnotes C4\nwords hello\n",
+      "3900ms",
+      "The song would fit with --allowance 4.",
+    ),
+  )
+  with_tool(() => {
+    write_file("a.song", source)
+    answer = run_command("pack a.song a.disc --notice {notice}")
+    expect answer.exit_code == 1 and answer.stdout == "" and answer.stderr.ends_with("{ending}\n")
+  })
+}
+
 test "a highlight is never moved to make room for hiding the line before" with scenarios {
   with_tool(() => {
     write_file("b.song", "tempo 3000\nnotes r:99 C4\nwords a\nmark m\nnotes C4\nwords b")
