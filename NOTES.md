@@ -27,6 +27,7 @@
 - The sweep across a held syllable never gets a song refused. If the song can't afford a smooth one, all of its sweeps use only leftover room, and may jump or be left out.
 - `--notice` is rounded up to whole sectors.
 - Only the first line that cannot fit is named, along with the smallest allowance that fits the whole song, if there is one.
+- If no allowance fits, the advice is to add a rest. It's to go after the last mark between the named line and the line of words before it (or the song's start), or with no mark there, before the line.
 - `--show-hidden` shows memory that a viewer never sees, so rule 3 doesn't cover it.
 - Damage is whatever a CRC-32 or an impossible value gives away. `play` stops at it and records nothing, but doesn't read or check sectors before its run-in. `info` checks them all.
 - A sector is damaged if it's from a different pack than the table of contents, whether they differ in words, sound, timing, marks or options. It's named as having a wrong checksum. A mix that has the wrong size, or a join inside its table, is refused for that before any sector is read.

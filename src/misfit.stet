@@ -19,10 +19,19 @@ pub fn explain(song: Song, settings: Settings, missed: CannotFit) -> Mistake {
   advice = if smallest_allowance(song, settings) is some(allowance) {
     "The song would fit with --allowance {allowance}"
   } else {
-    "No allowance fits the whole song: add a rest before this line, or lower --notice"
+    place = place_for_rest(song, missed.job.line_index)
+    "No allowance fits the whole song: add a rest {place}, or lower --notice"
   }
 
   Mistake { line_number: line.number, message: "\"{line.text}\" cannot fit: {reason}. {advice}." }
+}
+
+// A line can't be drawn before the run-in of the last mark above it, and a rest before that mark
+// would move both. A mark above the line before is no matter, since the rest goes below that line.
+fn place_for_rest(song: Song, index: Size) -> Text {
+  (from, to) = (song.lines.get(index - 1)?.end() else 0, song.lines[index].start())
+  mark = song.marks.last_where(mark => from <= mark.start <= to) else return "before this line"
+  "after mark {mark.name}"
 }
 
 table action(task: Task) -> Str {
