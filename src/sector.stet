@@ -46,6 +46,17 @@ pub spec fn is_intact(bytes: [u8], number: SectorNumber, fingerprint: Fingerprin
     and bytes.load_le32(end) == checksum(bytes[..end], number, fingerprint)
 }
 
+// A sector never passes on a disc that has another fingerprint than its own.
+pub proof fn belongs_to_one_disc(
+  bytes: [u8],
+  number: SectorNumber,
+  own: Fingerprint,
+  other: Fingerprint,
+) {
+  require is_intact(bytes, number, own), other != own
+  claim not is_intact(bytes, number, other)
+}
+
 // Whether a sector's bytes have just these commands in their side channel.
 pub spec fn carries(bytes: [u8], commands: [Command]) -> Bool {
   bytes.size > audio_size
@@ -77,6 +88,8 @@ pub fn encode(
   bytes[..audio_size].copy_from(sector.audio)
   bytes[audio_size] = u8(sector.commands.size)
   for slot, command in sector.commands {
+    invariant every done in 0..slot { command_at(bytes, done) == sector.commands[done] }
+
     at = first_slot + slot * slot_size
     bytes[at..at + slot_size].copy_from(encode_command(command))
   }
