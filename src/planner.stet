@@ -131,6 +131,7 @@ fn send_jobs(edit channel: Channel, song: Song, jobs: [Job]) {
   spec was_unused = is_unused(channel)
 
   for at, job in jobs {
+    // No room has been wasted when a job begins, which is what makes its refusal forced.
     invariant if was_unused and at < jobs.size {
       wastes_no_room(channel, song, jobs[..at], jobs[at], 0)
     }

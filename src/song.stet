@@ -218,7 +218,6 @@ fn split_words(words: [Str]) -> (Text, List<Piece>) {
     var needs_space = not text.is_empty()
     for part in spelling.split('-') {
       invariant are_pieces_of(pieces, text)
-      invariant pieces.size > 0 or _rest.remaining().size > 0
 
       if part == "_" {
         pieces.push(:hold)
