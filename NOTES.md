@@ -1,8 +1,7 @@
 # Notes
 
 ## Open questions
-- May a player read anything before a restart point? If it may not, the screen has to be blank at every mark, and a chorus could never follow its verse without a pause. So it may: it starts with empty memory at most 4 seconds before the mark, and gives no sound or picture until the mark. The price is that a line that begins at a mark can never have more than 4 seconds of `--notice`, at any allowance. Only a rest after the mark, or a longer run-in, would allow that.
-- How long before its highlight does a singer need a syllable? The spec only says "before". The whole line is shown at least half a second ahead, and `--notice` changes that, down to one frame.
+- Should a line of one letter that begins at a mark be refused `--notice 4s`? Every longer line is, but one letter fits in the run-in's first sector at an allowance of 5 or more. It's accepted, since a song that fits isn't refused (rule 6).
 
 ## Rules that must always hold
 1. Every syllable is fully drawn and in view before its highlight begins. Otherwise no disc is made, and I'm told which line cannot fit.
@@ -17,6 +16,8 @@
 
 ## Other rules
 - A song's time is the disc's time. No silence is added at the start, and one second is added at the end.
+- A restart begins with empty memory at most 4 seconds before its mark, and gives no sound or picture until the mark. This run-in limits the notice of a line that begins at a mark, as README.md says.
+- A whole line is in view at least 500 ms before it's sung. `--notice` changes that, down to one frame.
 - Lines take the screen's four text rows in turn, and are centered. A line that's too wide is refused, not wrapped.
 - A song file's lines end with LF or CR LF. One with a CR in the middle of a line is refused.
 - A hyphen that splits nothing, such as a dash between words, is shown as it's written, and lights up with the syllable before it. A line can't begin with one.
@@ -30,7 +31,7 @@
 - If no allowance fits, the advice is to add a rest. It's to go after the last mark between the named line and the line of words before it (or the song's start), or with no mark there, before the line.
 - `--show-hidden` shows memory that a viewer never sees, so rule 3 doesn't cover it.
 - Damage is whatever a CRC-32 or an impossible value gives away. `play` stops at it and records nothing, but doesn't read or check sectors before its run-in. `info` checks them all.
-- A sector is damaged if it's from a different pack than the table of contents, whether they differ in words, sound, timing, marks or options. It's named as having a wrong checksum. A mix that has the wrong size, or a join inside its table, is refused for that before any sector is read.
+- A sector is damaged if it's from a different pack than the table of contents, whether they differ in words, sound, timing, marks or options. It's named as having a wrong checksum. A mix whose size is wrong, or whose table is part of one and part of another, is refused for that, and no sector is named.
 - Packing a song again with the same options gives the same bytes. So does an edit or an option that changes nothing on the disc, and those count as one pack.
 - `play` and `info` refuse any file that begins with `SING` and the byte 1, and say to pack it again. That format had no fingerprint.
 - Each output file is replaced whole or not at all. It can't be the input, the other output or a pipe, and a disc can't be read from a pipe. The sound is saved first, and stays if the pictures are then refused or can't be saved.

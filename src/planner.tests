@@ -278,6 +278,14 @@ test "a line after a mark can't be drawn before the run-in" {
   expect misfit("notes r:999\nmark a\nnotes C4\nwords la", 1, notice: 193) == "la"
 }
 
+test "a line at a mark has less than four seconds of notice, unless it's a single letter" {
+  at_mark = "notes r:999\nmark a\nnotes C4\nwords"
+  expect misfit("{at_mark} la", 8, notice: 199) is none
+  expect misfit("{at_mark} la", 8, notice: 200) == "la"
+  expect misfit("{at_mark} I", 8, notice: 200) is none
+  expect misfit("{at_mark} I", 8, notice: 201) == "I"
+}
+
 test "the made-up songs include plenty that fit, and plenty that don't" {
   var fitted = 0
   for seed in 0..100 {
