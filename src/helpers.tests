@@ -29,8 +29,9 @@ pub type MadeUpSong {
   samples_per_beat: Size = 441,
 }
 
-// A beat lasts a sector or two. The song's pace ranges from leisurely to impossible.
-pub fn made_up_song(seed: u64) -> MadeUpSong {
+// A beat lasts a sector or two. The song's pace ranges from leisurely to impossible. With
+// `has_cues`, it may have captions.
+pub fn made_up_song(seed: u64, has_cues: Bool = false) -> MadeUpSong {
   var made = MadeUpSong { rng: random.new(seed) }
   longest_note = 1 + made.up_to(30)
   longest_syllable = made.up_to(7)
@@ -40,7 +41,11 @@ pub fn made_up_song(seed: u64) -> MadeUpSong {
     made.add_marks()
     if made.one_in(5) { made.change_tempo() }
     if made.one_in(6) { made.add_interlude("A4", made.up_to(400)) }
-    made.add_line(longest_note, longest_syllable)
+    if has_cues and made.one_in(4) {
+      made.add_caption(longest_syllable)
+    } else {
+      made.add_line(longest_note, longest_syllable)
+    }
   }
 
   made.add_marks()
@@ -79,6 +84,24 @@ fn MadeUpSong.add_marks(edit self) {
   }
 }
 
+// Its notes may be rests. A few captions are too short to be seen, and many only just long enough.
+fn MadeUpSong.add_caption(edit self, longest_word: Int) {
+  start = @sector()
+  var notes = "notes", written = "caption", words = List<Text>()
+  for _ in 0..@up_to(3) {
+    var word = ""
+    for _ in 0..@up_to(longest_word) { word.push_char(Char("aZ-_#"[@rng.below(5)])) }
+    written.add(" ".repeat(@up_to(3)) + word)
+    words.push(word)
+    notes.add(@note(if @one_in(2) { "r" } else { "E4" }, 3 * @up_to(70)))
+  }
+
+  if not @one_in(3) { notes.add(@note("r", 3 * 49)) }
+  @source.add("{notes}\n{written}\n")
+  kind = song.Kind.caption(start, @sector())
+  @lines.push(Line { number: @source.count("\n"), text: words.join(" "), kind })
+}
+
 const joiners = ascii_set("-_")
 
 fn MadeUpSong.add_line(edit self, longest_note: Int, longest_syllable: Int) {
@@ -103,7 +126,7 @@ fn MadeUpSong.add_line(edit self, longest_note: Int, longest_syllable: Int) {
   }
 
   @source.add("{notes}\n{words}\n")
-  @lines.push(Line { number: @source.count("\n"), text, syllables })
+  @lines.push(Line { number: @source.count("\n"), text, kind: :words(syllables) })
 }
 
 // What comes between two syllables. A hyphen is only shown inside a word.

@@ -112,6 +112,31 @@ test "a highlight is never moved to make room for hiding the line before" with s
   })
 }
 
+test "a caption that cannot fit is named, with an allowance or with advice" with scenarios {
+  (source, message) = each(
+    (
+      "notes r:3\ncaption Twinkle, Twinkle, Little Star\n",
+      `a.song:2: "Twinkle, Twinkle, Little Star" cannot fit: drawing it takes 116 commands, and `
+        + "there's room for 52 from 0:00.00 to 0:00.50. The song would fit with --allowance 5.",
+    ),
+    (
+      "notes r:20\nnotes C4\ncaption Solo\n",
+      `a.song:3: "Solo" cannot fit: it has to be in view for a second, and its notes last 0:00.50. `
+        + "No allowance fits the whole song: give this caption more time.",
+    ),
+    (
+      "notes r:2\ncaption Solo\n",
+      `a.song:2: "Solo" cannot fit: drawing it takes 16 commands, and there's room for 2 from `
+        + "0:00.00 to 0:00.00. No allowance fits the whole song: give this caption more time.",
+    ),
+  )
+  with_tool(() => {
+    write_file("a.song", source)
+    expect run_command("pack a.song a.disc") == refused(1, message)
+    expect read_file_bytes("a.disc") is none
+  })
+}
+
 test "pack's other refusals" with scenarios {
   with_tool(() => {
     write_file("b.song", "notes C4\nwords la la")

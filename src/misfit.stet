@@ -8,7 +8,9 @@ pub fn explain(song: Song, settings: Settings, missed: CannotFit) -> Mistake {
   line = song.lines[missed.job.line_index]
   window = missed.job.window
   from = time_text(window.release)
-  reason = if window.deadline < window.release {
+  reason = if line.kind is :caption(start, end) and end - start < planner.caption_time {
+    "it has to be in view for a second, and its notes last {time_text(end - start)}"
+  } else if window.deadline < window.release {
     "it's sung at {time_text(line.start())} and can't be drawn until {from}, "
       + "which is too little notice"
   } else {
@@ -18,6 +20,8 @@ pub fn explain(song: Song, settings: Settings, missed: CannotFit) -> Mistake {
 
   advice = if smallest_allowance(song, settings) is some(allowance) {
     "The song would fit with --allowance {allowance}"
+  } else if line.kind is :caption(_, _) {
+    "No allowance fits the whole song: give this caption more time"
   } else {
     place = place_for_rest(song, missed.job.line_index)
     "No allowance fits the whole song: add a rest {place}, or lower --notice"
@@ -36,7 +40,7 @@ fn place_for_rest(song: Song, index: Size) -> Text {
 
 table action(task: Task) -> Str {
   :draw         => "drawing it"
-  :show         => "showing it"
+  :show(_)      => "showing it"
   :highlight(_) => "highlighting it"
   :hide         => "hiding it"
 }

@@ -53,6 +53,6 @@ test "a long rest gives a line time to be drawn, anywhere that the advice allows
     var rested = copy rows
     rested.insert(at, "notes r:1000")
     job = refusal(rested, notice)?.missed.job else continue
-    expect job.line_index != refused.missed.job.line_index or job.task is not :draw | :show
+    expect job.line_index != refused.missed.job.line_index or job.task is not :draw | :show(_)
   }
 }

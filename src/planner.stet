@@ -1,6 +1,8 @@
 // Decides which sector carries each command, by earliest deadline.
 //
 // A line is drawn while it's hidden, shown, highlighted a syllable at a time, and hidden again.
+// A caption is a line with no syllables.
+//
 // Each of those jobs has a window of sectors. Jobs are taken in order of deadline, and each command
 // goes in the first sector of its window that has room. All commands are the same size, so if that
 // misses a deadline, so would any other order.
@@ -15,7 +17,7 @@ import ./channel { Channel, Window }
 import ./layout { Place, text_rows }
 import ./promises
 import ./rehearsal
-import ./screen { Area, Command }
+import ./screen { Area, Command, Ink }
 import ./sector { Allowance }
 import ./song { Line, Song, Syllable }
 import ./timeline { SectorCount, sectors_per_second }
@@ -25,13 +27,18 @@ import ./timeline { SectorCount, sectors_per_second }
 const preview_lines = 2
 const preview_time = 6 * sectors_per_second
 
+// A caption is in view at most this long after its notes start, and at least this long before they
+// end.
+const caption_delay = 2 * sectors_per_second
+pub const caption_time = sectors_per_second
+
 // A finished line is gone within this time, even if nothing needs its row.
 const hide_time = sectors_per_second / 2
 
 // `notice` is how many sectors before its first highlight a line has to be in view.
 pub data Settings { allowance: Allowance, notice: SectorCount }
 
-pub type Task = draw | show | highlight(Syllable) | hide
+pub type Task = draw | show(Ink) | highlight(Syllable) | hide
 pub data Job { line_index: Size, task: Task, window: Window }
 
 spec fn belongs_to(job: Job, song: Song) -> Bool {
@@ -170,7 +177,7 @@ fn send_sweep(edit channel: Channel, line: Line, place: Place) {
   proved require line.end() < channel.sectors.size and place.text == line.text
 
   var swept = place.area.left - 1
-  for syllable in line.syllables {
+  for syllable in line.syllables() {
     area = place.area_of(syllable)
     steps = min(syllable.end, finish(line)) - syllable.start - 1
     for step in 1..=steps {
@@ -192,8 +199,8 @@ fn jobs_by_deadline(song: Song, notice: SectorCount, head_start: Size) -> List<J
     drawing = draw_window(song, line_index, notice)
     showing = show_window(song, line_index, notice, head_start)
     jobs.push(Job { line_index, task: :draw, window: drawing })
-    jobs.push(Job { line_index, task: :show, window: showing })
-    for syllable in line.syllables {
+    jobs.push(Job { line_index, task: :show(first_ink(line)), window: showing })
+    for syllable in line.syllables() {
       jobs.push(Job { line_index, task: :highlight(syllable), window: exactly(syllable.start) })
     }
 
@@ -216,18 +223,38 @@ fn draw_window(song: Song, index: Size, notice: SectorCount) -> Window {
     release = max(release, mark.entry())
   }
 
-  Window { release, deadline: line.start() - notice }
+  Window { release, deadline: due(line, notice) }
+}
+
+// The sector by which a line has to be in view.
+fn due(line: Line, notice: SectorCount) -> Int {
+  match line.kind {
+    :words(_) => line.start() - notice
+    :caption(start, end) => min(start + caption_delay, end - caption_time)
+  }
+}
+
+fn first_ink(line: Line) -> Ink {
+  match line.kind {
+    :words(_) => :waiting
+    :caption(_, _) => :sung
+  }
 }
 
 fn show_window(song: Song, index: Size, notice: SectorCount, head_start: Size) -> Window {
   require index < song.lines.size
 
-  var wanted = song.lines[index].start() - preview_time
+  line = song.lines[index]
+  drawing = draw_window(song, index, notice)
+  if line.kind is :caption(start, _) {
+    return Window { ..drawing, release: max(drawing.release, start) }
+  }
+
+  var wanted = line.start() - preview_time
   if song.lines.get(index - preview_lines) is some(earlier) {
     wanted = max(wanted, earlier.start())
   }
 
-  drawing = draw_window(song, index, notice)
   Window { ..drawing, release: max(drawing.release, min(wanted, drawing.deadline) - head_start) }
 }
 
@@ -239,7 +266,7 @@ fn hide_window(song: Song, index: Size, notice: SectorCount) -> Window {
   var deadline = release + hide_time
   if song.lines.get(index + text_rows) is some(successor) {
     // If the row's next line is due before this one is finished, it's that line that cannot fit.
-    deadline = min(deadline, max(successor.start() - notice, release))
+    deadline = min(deadline, max(due(successor, notice), release))
   }
 
   // A player that restarts at the next mark may never have received the line.
@@ -254,7 +281,7 @@ fn marks_before(song: Song, line: Line) -> Size {
 // The first sector in which a line may be hidden. That's its own last one, if no highlight starts
 // there, because the sector after may have room only for the next line's first highlight.
 fn finish(line: Line) -> Size {
-  last = line.last_syllable()
+  last = line.syllables().last() else return max(line.end() - 1, line.start())
   max(last.end - 1, last.start + 1)
 }
 
@@ -263,7 +290,7 @@ fn commands_for(task: Task, place: Place) -> List<Command> {
 
   match task {
     :draw => tile_commands(place)
-    :show => [:color(place.area, :waiting)]
+    :show(ink) => [:color(place.area, ink)]
     :highlight(syllable) => [:color(place.area_of(syllable), :singing)]
     :hide => [:color(place.area, :hidden)]
   }

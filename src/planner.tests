@@ -1,6 +1,9 @@
 import ./helpers { Notice, Reading, made_up_song, read_screen }
 import ./screen { Screen }
 
+// Tries a song that has only words, and then one with cues.
+fn any_song(seed: u64) -> Song { song.parse(made_up_song(seed, each(false, true)).source) }
+
 // What a viewer reads after each sector from `start` on. The four seconds before that aren't shown.
 fn watch(channel: Channel, start: Size = 0) -> List<List<Reading>> {
   var memory = Screen()
@@ -23,15 +26,15 @@ test "a singer sees whole lines in time, and each syllable lights up on its note
   allowance: Allowance,
   asked: Notice,
 ) {
-  tune = song.parse(made_up_song(seed).source)
+  tune = any_song(seed)
   notice = asked.sectors()
   views = watch(plan(tune, Settings { allowance, notice }) catch _ { return })
   for index, line in tune.lines {
-    last = line.last_syllable()
-    for now in line.start() - notice..max(last.end - 1, last.start + 1) {
+    for now in due_by_the_rules(line, notice)..finish_by_the_rules(line) {
       reading = views[now][index % 4]
       expect reading.text == line.text
-      for syllable in line.syllables {
+      if line.kind is :caption(_, _) { expect reading.inks.all(ink => ink == :sung) }
+      for syllable in line.syllables() {
         inks = reading.inks[2 * syllable.first..2 * syllable.after]
         expect inks.all(ink => (ink == :waiting) == (now < syllable.start))
         if now == syllable.start { expect inks.all(ink => ink == :singing) }
@@ -44,8 +47,8 @@ test "a singer sees whole lines in time, and each syllable lights up on its note
   for row in 0..4 {
     var allowed = List.filled(views.size, List<Text>())
     for index in row..tune.lines.size by 4 {
-      (from, until) = longest_stay(tune, index, notice)
-      for now in max(from - head_start, 0)..until { allowed[now].push(tune.lines[index].text) }
+      (from, until) = longest_stay(tune, index, notice, head_start)
+      for now in max(from, 0)..until { allowed[now].push(tune.lines[index].text) }
     }
 
     for now, view in views {
@@ -55,33 +58,48 @@ test "a singer sees whole lines in time, and each syllable lights up on its note
 }
 
 // The first sector in which a line may be in view, and the one by which it has to be gone.
-fn longest_stay(tune: Song, index: Size, notice: Int) -> (Int, Int) {
+fn longest_stay(tune: Song, index: Size, notice: Int, head_start: Int) -> (Int, Int) {
   line = tune.lines[index]
-  last = line.last_syllable()
   near = max(line.start() - 300, tune.lines.get(index - 2)?.start() else 0)
-  gone = max(last.end - 1, last.start + 1) + 25
+  soonest = min(near, line.start() - notice) - head_start
+  gone = finish_by_the_rules(line) + 25
   next_mark = tune.marks.first_where(mark => mark.start > line.start())
-  (min(near, line.start() - notice), min(gone, next_mark?.start else gone))
+  (
+    if line.kind is :caption(start, _) { start } else { soonest },
+    min(gone, next_mark?.start else gone),
+  )
+}
+
+fn due_by_the_rules(line: Line, notice: Int) -> Int {
+  match line.kind {
+    :words(syllables) => syllables[0].start - notice
+    :caption(start, end) => min(start + 100, end - 50)
+  }
+}
+
+fn finish_by_the_rules(line: Line) -> Int {
+  if line.kind is :caption(start, end) { return max(end - 1, start) }
+  line.syllables().map(sung => max(sung.end - 1, sung.start + 1)).max() else panic("an empty line")
 }
 
 // The jobs that NOTES.md asks for, in order of deadline. This uses none of the planner's functions
 // or constants, so that a window that's too narrow there isn't too narrow here. A line may be shown
 // `head_start` sectors before it's near.
 fn jobs_by_the_rules(tune: Song, notice: Int, head_start: Int) -> List<Job> {
-  starts = tune.lines.map(line => line.syllables[0].start)
-  finishes = tune.lines.map(line => {
-    line.syllables.map(sung => max(sung.end - 1, sung.start + 1)).max() else panic("an empty line")
+  starts = tune.lines.map(line => {
+    if line.kind is :caption(start, _) { start } else { line.syllables()[0].start }
   })
 
+  dues = tune.lines.map(line => due_by_the_rules(line, notice))
+  finishes = tune.lines.map(line => finish_by_the_rules(line))
   var jobs = List<Job>()
   for line_index, line in tune.lines {
-    (start, finished) = (starts[line_index], finishes[line_index])
-    due = start - notice
+    (start, in_view, finished) = (starts[line_index], dues[line_index], finishes[line_index])
     var drawable = 0, near = start - 300, gone = finished + 25
     for other in 0..tune.lines.size {
       if other <= line_index - 4 { drawable = max(drawable, finishes[other]) }
       if other <= line_index - 2 { near = max(near, starts[other]) }
-      if other == line_index + 4 { gone = min(gone, max(starts[other] - notice, finished)) }
+      if other == line_index + 4 { gone = min(gone, max(dues[other], finished)) }
     }
 
     for mark in tune.marks {
@@ -89,9 +107,14 @@ fn jobs_by_the_rules(tune: Song, notice: Int, head_start: Int) -> List<Job> {
       if mark.start > start { gone = min(gone, mark.start) }
     }
 
-    var tasks: List<(Task, Int, Int)> = [(:draw, drawable, due)]
-    tasks.push((:show, max(drawable, min(near, due) - head_start), due))
-    for sung in line.syllables { tasks.push((:highlight(sung), sung.start, sung.start)) }
+    var tasks: List<(Task, Int, Int)> = [(:draw, drawable, in_view)]
+    if line.kind is :caption(_, _) {
+      tasks.push((:show(:sung), start, in_view))
+    } else {
+      tasks.push((:show(:waiting), max(drawable, min(near, in_view) - head_start), in_view))
+    }
+
+    for sung in line.syllables() { tasks.push((:highlight(sung), sung.start, sung.start)) }
     tasks.push((:hide, finished, gone))
     for (task, release, deadline) in tasks {
       jobs.push(Job { line_index, task, window: Window { release, deadline } })
@@ -106,7 +129,7 @@ test "each job may use every sector that the rules allow it, and no other" (
   asked: Notice,
   head_start: u8,
 ) {
-  tune = song.parse(made_up_song(seed).source)
+  tune = any_song(seed)
   expect jobs_by_deadline(tune, asked.sectors(), head_start)
     == jobs_by_the_rules(tune, asked.sectors(), head_start)
 }
@@ -139,7 +162,7 @@ test "a song is refused only if no order fits, and at the first job that's too m
   allowance: Allowance,
   asked: Notice,
 ) {
-  tune = song.parse(made_up_song(seed).source)
+  tune = any_song(seed)
   notice = asked.sectors()
   jobs = jobs_by_the_rules(tune, notice, head_start: tune.sector_count)
   _ = plan(tune, Settings { allowance, notice }) catch missed {
@@ -159,7 +182,7 @@ fn fits(tune: Song, allowance: Allowance, notice: SectorCount) -> Bool {
 
 // This knows nothing of windows. It tries the notices that make a line due as another lights up.
 test "asking for less notice never gets a song refused" (seed: u64) {
-  tune = song.parse(made_up_song(seed).source)
+  tune = any_song(seed)
   for index, line in tune.lines {
     for earlier in tune.lines[..index].last_items(3) {
       notice = line.start() - earlier.start()
@@ -253,7 +276,7 @@ test "from any mark to the end, a viewer reads what they would have read anyway"
   allowance: Allowance,
   asked: Notice,
 ) {
-  tune = song.parse(made_up_song(seed).source)
+  tune = any_song(seed)
   notice = asked.sectors()
   channel = plan(tune, Settings { allowance, notice }) catch _ { return }
   straight = watch(channel)
@@ -287,9 +310,10 @@ test "a line at a mark has less than four seconds of notice, unless it's a singl
 }
 
 test "the made-up songs include plenty that fit, and plenty that don't" {
+  has_cues = each(false, true)
   var fitted = 0
   for seed in 0..100 {
-    tune = song.parse(made_up_song(u64(seed)).source)
+    tune = song.parse(made_up_song(u64(seed), has_cues).source)
     _ = plan(tune, Settings { allowance: 1 + seed % 8, notice: 25 }) catch _ { continue }
     fitted += 1
   }
@@ -329,4 +353,27 @@ test "the sweep gives way to drawing only if it has to, and then catches up" {
   views = watch(plan(tune, Settings { allowance: 1, notice: 1 }))
   swept = views[9..17].map(view => view[0].inks.count(ink => ink == :sung))
   expect swept == expected
+}
+
+test "a caption is in view from the start of its rests to their end, whatever the notice" {
+  tune = song.parse("tempo 3000\nnotes r:99\nnotes r:60\ncaption Solo")
+  views = watch(plan(tune, Settings { allowance: 1, notice: each(1, 25, 400) }))
+  expect views.find_where(view => view[0].text == "Solo") == 99
+  expect views.find_last_where(view => view[0].text == "Solo") == 157
+}
+
+test "a caption has two seconds to be drawn, but has to leave one to be read" {
+  expect misfit("notes r:999\ncaption {"o".repeat(25)}", 1) is none
+  expect misfit("notes r:999\ncaption {"o".repeat(26)}", 1) is not none
+  expect misfit("notes r:58\ncaption la", 1) is none
+  expect misfit("notes r:57\ncaption la", 1) == "la"
+  expect misfit("notes r:99\nnotes r:50\ncaption la", 1) is none
+  expect misfit("notes r:99\nnotes r:49\ncaption la", 8) == "la"
+  expect misfit("notes r:99\nnotes |\ncaption la\nmark a", 8) == "la"
+}
+
+test "the line whose row a caption takes needn't be hidden until the caption is due" {
+  // Sector 109 is full, and that's the only one that "a" would have if the caption needed notice.
+  lines = "notes C4\nwords a\n".repeat(4)
+  expect misfit("notes r:108\n{lines}notes r:200\ncaption Solo", 1, notice: 25) is none
 }

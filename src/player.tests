@@ -31,16 +31,17 @@ test "a made-up song plays from its disc on time, and the same from every mark" 
   seed: u64,
   allowance: Allowance,
   asked: Notice,
+  has_cues: Bool,
 ) {
   set_time_limit(120s)
-  made = made_up_song(seed)
+  made = made_up_song(seed, has_cues)
   opened = packed(song.parse(made.source), allowance, asked.sectors()) catch planner.CannotFit(_) {
     return
   }
 
   straight = frames(opened, none)
   for index, line in made.lines {
-    for sung in line.syllables {
+    for sung in line.syllables() {
       for (now, ink) in [(sung.start - 1, screen.Ink.waiting), (sung.start, screen.Ink.singing)] {
         reading = straight[now].view[index % 4]
         expect reading.text == line.text

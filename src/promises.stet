@@ -22,7 +22,7 @@ pub spec fn has_received(memory: Screen, sectors: [List<Command>], entry: Int, e
 // Each syllable is whole and in view in the frame before its note, and lit up in the next.
 pub spec fn syllables_are_ready(song: Song, sectors: [List<Command>]) -> Bool {
   every index, line in song.lines {
-    every syllable in line.syllables { is_ready(sectors, index, line.text, syllable) }
+    every syllable in line.syllables() { is_ready(sectors, index, line.text, syllable) }
   }
 }
 

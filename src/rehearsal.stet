@@ -16,16 +16,16 @@ pub fn highlights_are_ready(song: Song, sectors: [List<Command>]) -> Bool {
     invariant run.sectors == sectors and run.entry == 0
     invariant index == song.lines.size or run.next <= song.lines[index].start()
     invariant every done in 0..index {
-      every syllable in song.lines[done].syllables {
+      every syllable in song.lines[done].syllables() {
         is_ready(sectors, done, song.lines[done].text, syllable)
       }
     }
 
     place = layout.place(song, index)
-    for at, syllable in line.syllables {
+    for at, syllable in line.syllables() {
       invariant run.sectors == sectors and run.entry == 0
-      invariant run.next <= (line.syllables.get(at)?.start else line.end())
-      invariant every done in 0..at { is_ready(sectors, index, line.text, line.syllables[done]) }
+      invariant run.next <= (line.syllables().get(at)?.start else line.end())
+      invariant every done in 0..at { is_ready(sectors, index, line.text, line.syllables()[done]) }
 
       run.play_until(syllable.start)
       if not shows(run.memory, place, syllable, :waiting) { return false }

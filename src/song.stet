@@ -1,4 +1,5 @@
-// Reads a song file into a melody, lines of timed syllables, and marks. README.md has the format.
+// Reads a song file into a melody, timed lines of words or captions, and marks. README.md has the
+// format.
 must only panic explicitly
 
 import ./contents { Mark }
@@ -12,16 +13,42 @@ pub const max_letters = 40
 pub data Syllable { first: Size, after: Size, start: Size, end: Size }
   where first < after, start < end
 
-// `number` is the line's number in the song file.
-pub data Line { number: Size, text: Text, syllables: List<Syllable> }
-  where 1 <= text.size <= max_letters,
-    syllables.size > 0,
-    text.bytes.all(byte => font.Letter.of(byte) is not none),
-    syllables.all(syllable => syllable.after <= text.size)
+// Words are sung. A caption is only shown, for notes and rests that last the sectors `start..end`.
+pub type Kind = words(syllables: List<Syllable>) | caption(start: Size, end: Size)
 
-pub fn Line.start(self) -> Size { @syllables[0].start }
-pub fn Line.end(self) -> Size { @last_syllable().end }
-pub fn Line.last_syllable(self) -> Syllable { @syllables[@syllables.size - 1] }
+// `number` is the line's number in the song file.
+pub data Line { number: Size, text: Text, kind: Kind }
+  where 1 <= text.size <= max_letters, is_drawable(text), kind.suits(text)
+
+fn is_drawable(text: Str) -> Bool { text.bytes.all(byte => font.Letter.of(byte) is not none) }
+
+fn Kind.suits(self, text: Str) -> Bool {
+  match self {
+    :words(syllables) => syllables.size > 0 and syllables.all(sung => sung.after <= text.size)
+    :caption(start, end) => start <= end
+  }
+}
+
+pub fn Line.syllables(self) -> [Syllable] {
+  match @kind {
+    :words(syllables) => syllables
+    :caption(_, _) => []
+  }
+}
+
+pub fn Line.start(self) -> Size {
+  match @kind {
+    :words(syllables) => syllables[0].start
+    :caption(start, _) => start
+  }
+}
+
+pub fn Line.end(self) -> Size {
+  match @kind {
+    :words(syllables) => syllables[syllables.size - 1].end
+    :caption(_, end) => end
+  }
+}
 
 pub type Song {
   pub readonly notes: List<Note>,
@@ -50,7 +77,7 @@ pub spec fn syllables_are_in_order(syllables: [Syllable]) -> Bool {
 
 pub spec fn lines_are_in_order(lines: [Line]) -> Bool {
   every at, line in lines {
-    syllables_are_in_order(line.syllables)
+    syllables_are_in_order(line.syllables())
       and every earlier in 0..at { lines[earlier].end() <= line.start() }
   }
 }
@@ -90,22 +117,28 @@ pub fn parse(source: [u8]) -> Song {
   }
 }
 
+// Where a `notes` line begins: the position of its first note in the melody, and the sector of its
+// first note or rest.
+data Phrase { first_note: Size, start: Size }
+
 type Parser {
   melody: Melody = Melody(),
   lines: List<Line> = [],
   marks: List<Mark> = [],
   mark_names: Set<Text> = Set(),
-  // If the line before was `notes`, the position of its first note in the melody.
-  phrase_start: Size? = none,
+  phrase: Phrase? = none,  // This is none unless the line before was `notes`.
 }
   claim lines_are_in_order(@lines)
   claim marks_are_in_order(@marks)
   claim marks_avoid_lines(@marks, @lines)
   claim are_over_by(@lines, @marks, @melody.end_sector())
-  claim if @phrase_start is some(first) {
-    first <= @melody.notes.size and every at in first..@melody.notes.size {
-      are_over_by(@lines, @marks, @melody.notes[at].start / samples_per_sector)
-    }
+  claim if @phrase is some(phrase) {
+    are_over_by(@lines, @marks, phrase.start)
+      and phrase.start <= @melody.end_sector()
+      and phrase.first_note <= @melody.notes.size
+      and every at in phrase.first_note..@melody.notes.size {
+        phrase.start <= @melody.notes[at].start / samples_per_sector
+      }
   }
 
 spec fn are_over_by(lines: [Line], marks: [Mark], sector: Int) -> Bool {
@@ -118,22 +151,30 @@ fn Parser.read_line(edit self, bytes: [u8], number: Size) {
   words = text.trim_prefix("\u{feff}").words().list()
   if words.is_empty() or words[0].starts_with("#") { return }
 
-  phrase_start = @phrase_start.take()
+  phrase = @phrase.take()
   match words {
     ["tempo", digits] => @melody.beats_per_minute = melody.parse_positive(digits)
       else complain("a tempo is a whole number of beats a minute, from 1 up")
     ["mark", name] => @add_mark(name)
     ["notes", _, ..] => @add_notes(words[1..])
     ["words", _, ..] => {
-      first_note = phrase_start else complain("words have to come just after their notes")
+      first_note = phrase?.first_note else complain("words have to come just after their notes")
       @lines.push(set_to_notes(words[1..], @melody.notes[first_note..], number))
     }
-    else => complain("expected `tempo N`, `mark NAME`, `notes NOTE...` or `words WORD...`")
+    ["caption"] => complain("a caption needs some text")
+    ["caption", _, ..] => {
+      start = phrase?.start else complain("a caption has to come just after its notes")
+      kind = Kind.caption(start, @melody.end_sector())
+      @lines.push(Line { number, text: caption_text(words[1..]), kind })
+    }
+    else => complain(
+      "expected `tempo N`, `mark NAME`, `notes NOTE...`, `words WORD...` or `caption TEXT`"
+    )
   }
 }
 
 fn Parser.add_mark(edit self, word: Str) {
-  proved require @phrase_start is none
+  proved require @phrase is none
 
   name = contents.Name.of(word)
     else complain("a mark's name is up to {contents.max_name_size} letters, digits, - and _")
@@ -143,10 +184,29 @@ fn Parser.add_mark(edit self, word: Str) {
 }
 
 fn Parser.add_notes(edit self, words: [Str]) {
-  @phrase_start = @melody.notes.size
+  @phrase = Phrase { first_note: @melody.notes.size, start: @melody.end_sector() }
   for word in words {
     if word == "|" { continue }  // A bar line is only there for the reader.
     @melody.add(word) catch problem { complain("\"{word}\" {problem.message}") }
+  }
+}
+
+fn caption_text(words: [Str]) -> Text {
+  for word in words { require_drawable(word) }
+  text = words.join(" ")
+  require_row_holds(text)
+  text
+}
+
+fn require_drawable(word: Str) {
+  if not is_drawable(word) {
+    complain("\"{word}\" can't be drawn, since the font has only printable ASCII")
+  }
+}
+
+fn require_row_holds(text: Str) {
+  if text.size > max_letters {
+    complain("\"{text}\" cannot fit: it has {text.size} letters, and a row holds {max_letters}")
   }
 }
 
@@ -162,17 +222,14 @@ spec fn are_pieces_of(pieces: [Piece], text: Str) -> Bool {
 fn set_to_notes(words: [Str], notes: [Note], number: Size) -> Line {
   proved require words.size > 0 and melody.are_in_order(notes)
   claim if succeeds {
-    syllables_are_in_order(result.syllables)
+    syllables_are_in_order(result.syllables())
       and notes.size > 0
       and result.start() == notes[0].start / samples_per_sector
       and result.end() == notes[notes.size - 1].end / samples_per_sector
   }
 
   (text, pieces) = split_words(words)
-  if text.size > max_letters {
-    complain("\"{text}\" cannot fit: it has {text.size} letters, and a row holds {max_letters}")
-  }
-
+  require_row_holds(text)
   if pieces.size != notes.size {
     complain("the words need {pieces.size.with_noun("note", "notes")}, but have {notes.size}")
   }
@@ -196,7 +253,7 @@ fn set_to_notes(words: [Str], notes: [Note], number: Size) -> Line {
     }
   }
 
-  Line { number, text, syllables }
+  Line { number, text, kind: :words(syllables) }
 }
 
 // Returns the text that's shown, and its pieces.
@@ -209,9 +266,7 @@ fn split_words(words: [Str]) -> (Text, List<Piece>) {
   for at, word in words {
     invariant are_pieces_of(pieces, text) and (at == 0 or pieces.size > 0)
 
-    if word.bytes.any(byte => font.Letter.of(byte) is none) {
-      complain("\"{word}\" can't be drawn, since the font has only printable ASCII")
-    }
+    require_drawable(word)
 
     // Each empty part is a hyphen to show. A word of nothing but hyphens would have one too many.
     spelling = if word.bytes.all(byte => byte == '-') { word.trim_prefix("-") } else { word }

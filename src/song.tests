@@ -20,17 +20,17 @@ test "a song with every kind of line" {
     Line {
       number: 7,
       text: "Glory be!",
-      syllables: [
+      kind: :words([
         Syllable { first: 0, after: 3, start: 100, end: 300 },
         Syllable { first: 3, after: 5, start: 300, end: 350 },
         Syllable { first: 6, after: 9, start: 350, end: 375 },
-      ],
+      ]),
     },
   ]
 }
 
 test "a made-up song reads as the lines and marks that it was made from" (seed: u64) {
-  made = made_up_song(seed)
+  made = made_up_song(seed, has_cues: each(false, true))
   song = parse(made.source)
   expect song.lines == made.lines and song.marks == made.marks
 }
@@ -38,13 +38,13 @@ test "a made-up song reads as the lines and marks that it was made from" (seed: 
 test "two hyphens show as one, and a hold shows as nothing" {
   line = parse("notes C4 C4 C4 C4 C4\nwords mer-ry--go _ on").lines[0]
   expect line.text == "merry-go on"
-  expect line.syllables.map(sung => (sung.first, sung.after)) == [(0, 3), (3, 6), (6, 8), (9, 11)]
+  expect line.syllables().map(sung => (sung.first, sung.after)) == [(0, 3), (3, 6), (6, 8), (9, 11)]
 }
 
 // The letters that light up with each syllable, when the words are set to this many notes.
 fn lit_letters(words: Str, note_count: Size) -> List<Text> {
   line = parse("notes{" C4".repeat(note_count)}\nwords {words}").lines[0]
-  line.syllables.map(sung => copy line.text[sung.first..sung.after])
+  line.syllables().map(sung => copy line.text[sung.first..sung.after])
 }
 
 test "a dash between words is shown as it's written, and lights up with the syllable before" {
@@ -103,7 +103,7 @@ fn mistake(source: Str) -> Text {
 }
 
 test mistake {
-  "\nsing la"                    => "2: expected `tempo N`, `mark NAME`, `notes NOTE...` or `words WORD...`"
+  "\nsing la"                    => "2: expected `tempo N`, `mark NAME`, `notes NOTE...`, `words WORD...` or `caption TEXT`"
   "tempo 0"                      => "1: a tempo is a whole number of beats a minute, from 1 up"
   "mark a.b"                     => "1: a mark's name is up to 28 letters, digits, - and _"
   "mark a\nmark a"               => "2: there's already a mark named a"
@@ -114,6 +114,29 @@ test mistake {
   "notes C4\nwords _"            => "2: a _ needs a syllable before it"
   "notes C4\nwords -la"          => "2: a - needs a syllable before it"
   "notes C4\nwords olé"          => `2: "olé" can't be drawn, since the font has only printable ASCII`
+}
+
+test "a caption is shown as it's written, for the whole of its notes and rests" {
+  expect parse("notes C4\nnotes r D4 r:2\n# A comment.\ncaption  -Take-off \t _  2 ").lines
+    == [Line { number: 4, text: "-Take-off _ 2", kind: :caption(25, 125) }]
+}
+
+test "a caption needs text that a row can show, and notes of its own" {
+  (source, expected) = each(
+    ("notes r\ncaption  ", "2: a caption needs some text"),
+    ("caption Solo", "1: a caption has to come just after its notes"),
+    ("notes r\nmark a\ncaption Solo", "3: a caption has to come just after its notes"),
+    ("notes C4\nwords la\ncaption Solo", "3: a caption has to come just after its notes"),
+    ("notes r\ncaption Solo\ncaption Solo", "3: a caption has to come just after its notes"),
+    ("notes C4\ncaption Solo\nwords la", "3: words have to come just after their notes"),
+    ("notes r\ncaption a olé", `2: "olé" can't be drawn, since the font has only printable ASCII`),
+    ("notes r\ncaption a   {"o".repeat(38)}", "none"),
+    (
+      "notes r\ncaption a {"o".repeat(39)}",
+      "2: \"a {"o".repeat(39)}\" cannot fit: it has 41 letters, and a row holds 40",
+    ),
+  )
+  expect mistake(source) == expected
 }
 
 test "a comment doesn't swallow a song whose lines end with CR alone" {
