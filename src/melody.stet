@@ -21,10 +21,18 @@ pub type Pitch = Int where -1 <= it <= 108
 // A note sounds from sample `start` until just before sample `end`.
 pub data Note { pitch: Pitch, start: Size, end: Size }
 
+// Beats are added up in parts, each of which would last a tick at one beat a minute.
+const parts_per_beat = ticks_per_minute
+
+// Where a note or a rest begins, in beats and in time, and its tempo.
+data Step { position: i128, time: Ticks, beats_per_minute: Positive }
+
 pub type Melody {
   pub readonly notes: List<Note> = [],
   pub beats_per_minute: Positive = 120,
   length: Ticks = 0,
+  position: i128 = 0,
+  steps: List<Step> = [],
 }
   // Notes follow each other, and each lasts at least a sector.
   claim are_in_order(@notes)
@@ -71,7 +79,20 @@ pub fn Melody.add(edit self, word: Str) {
     @notes.push(Note { pitch: sounded, start: sample_at(@length), end: sample_at(end) })
   }
 
+  // This rounds up, so that counting back to a note never falls short of its start.
+  @steps.push(Step { position: @position, time: @length, beats_per_minute: @beats_per_minute })
+  @position += (i128(count) * parts_per_beat + divisor - 1) / divisor
   @length = end
+}
+
+// The sector in which a note would start, if it came this many beats before the given one. It's
+// none if that would be before the melody begins.
+pub fn Melody.beats_before(self, note: Note, beats: u8) -> Size? {
+  own = try @steps.get(@steps.partition_point(step => sample_at(step.time) <= note.start) - 1)
+  position = own.position - i128(beats) * parts_per_beat
+  within = try @steps.get(@steps.partition_point(step => step.position <= position) - 1)
+  time = within.time + (position - within.position) / within.beats_per_minute
+  sample_at(Ticks(time)) / timeline.samples_per_sector
 }
 
 fn sample_at(time: Ticks) -> Size { (time + ticks_per_sample / 2) / ticks_per_sample }
