@@ -23,10 +23,12 @@ pub proof fn a_lone_job_fits(song: Song, job: Job, slots: List<Size>) {
   claim meets_deadlines(song, [job], slots.size, [slots])
 }
 
-// A letter takes four tiles, and any other job is one command.
+// A letter takes four tiles and a dot takes two, and any other job is one command.
 spec fn command_count(song: Song, job: Job) -> Int {
   if job.task is :draw and song.lines.get(job.line_index) is some(line) {
     4 * line.text.size
+  } else if job.task is :draw_dots(dots) {
+    2 * dots
   } else {
     1
   }

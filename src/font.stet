@@ -24,6 +24,29 @@ pub fn tile(letter: Letter, across: Int, down: Int) -> Pixels {
   letter_tiles[((Int(letter) - Int(' ')) * tiles_down + down) * tiles_across + across]
 }
 
+// A count's dot is as wide as a letter, and one tile high.
+const dot_tiles: [Pixels; tiles_across] = [cut_dot(0), cut_dot(1)]
+
+pub fn dot_tile(across: Int) -> Pixels {
+  require 0 <= across < tiles_across
+
+  dot_tiles[across]
+}
+
+// It's a disk 8 pixels across. Distances from its center are in half pixels.
+fn cut_dot(across: Int) -> Pixels {
+  var pixels = u64(0)
+  for y in 0..tile_height {
+    for x in 0..tile_width {
+      right = 2 * (across * tile_width + x) + 1 - tiles_across * tile_width
+      down = 2 * y + 1 - tile_height
+      if right * right + down * down <= 8 * 8 { pixels |= u64(1) << (y * tile_width + x) }
+    }
+  }
+
+  pixels
+}
+
 fn cut_letters() -> List<Pixels> {
   art = art_text.lines()
   var tiles = List<Pixels>()

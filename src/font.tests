@@ -26,3 +26,27 @@ test "no two letters look alike, and only a space is blank" {
 
   expect seen.size == 95
 }
+
+test "a dot is round, and stands clear of its neighbors and its line" {
+  picture = List.filled_by(
+    10,
+    y => List
+      .filled_by(12, x => {
+        if (dot_tile(x / 6) >> (y * 6 + x % 6)) & 1 == 1 { "#" } else { "." }
+      })
+      .join(""),
+  )
+
+  expect picture == [
+    "............",
+    "....####....",
+    "...######...",
+    "..########..",
+    "..########..",
+    "..########..",
+    "..########..",
+    "...######...",
+    "....####....",
+    "............",
+  ]
+}

@@ -2,8 +2,8 @@
 import random
 import ./contents { Mark }
 import ./font
-import ./screen { Ink, Screen }
-import ./song { Line, Syllable }
+import ./screen { Ink, Screen, Tile }
+import ./song { Count, Line, Syllable }
 import ./timeline { SectorCount }
 
 // A notice in sectors. Most songs can afford a short one, and a long one outlasts both a mark's
@@ -27,21 +27,25 @@ pub type MadeUpSong {
   rng: random.Rng,
   samples: Size = 0,
   samples_per_beat: Size = 441,
+  count: (Size, Int)? = none,  // The line and the dots of a count that has no words yet.
+  thirds: List<Size> = [],     // The sector in which each third of a beat so far starts.
 }
 
 // A beat lasts a sector or two. The song's pace ranges from leisurely to impossible. With
-// `has_cues`, it may have captions.
+// `has_cues`, it may have captions and counts.
 pub fn made_up_song(seed: u64, has_cues: Bool = false) -> MadeUpSong {
   var made = MadeUpSong { rng: random.new(seed) }
   longest_note = 1 + made.up_to(30)
   longest_syllable = made.up_to(7)
   longest_introduction = if made.one_in(2) { 100 } else { 600 }
   made.add_interlude("r", made.up_to(longest_introduction))
-  for _ in 0..made.up_to(14) {
+  for left in reverse 0..made.up_to(14) {
+    if has_cues and made.one_in(3) { made.add_count() }
     made.add_marks()
+    if has_cues and made.one_in(5) { made.add_slow_rest() }
     if made.one_in(5) { made.change_tempo() }
     if made.one_in(6) { made.add_interlude("A4", made.up_to(400)) }
-    if has_cues and made.one_in(4) {
+    if has_cues and left > 0 and made.one_in(4) {
       made.add_caption(longest_syllable)
     } else {
       made.add_line(longest_note, longest_syllable)
@@ -58,7 +62,11 @@ fn MadeUpSong.sector(self) -> Size { @samples / 441 }
 
 // Returns a note or a rest that lasts some thirds of a beat, and moves the time past it.
 fn MadeUpSong.note(edit self, name: Str, thirds: Int) -> Text {
-  @samples += thirds * @samples_per_beat / 3
+  for _ in 0..thirds {
+    @thirds.push(@sector())
+    @samples += @samples_per_beat / 3
+  }
+
   " {name}:{thirds}/3"
 }
 
@@ -72,6 +80,23 @@ fn MadeUpSong.change_tempo(edit self) {
   tempo = [1500, 2100, 2250, 3000][@rng.below(4)]
   @samples_per_beat = 60 * 22_050 / tempo
   @source.add("tempo {tempo}\n")
+}
+
+// A count that reaches back into this may begin long before its line, and before its marks.
+fn MadeUpSong.add_slow_rest(edit self) {
+  tempo = [60, 140, 350][@rng.below(3)]
+  usual = replace(edit @samples_per_beat, 60 * 22_050 / tempo)
+  rest = @note("r", @up_to(18))
+  @source.add("tempo {tempo}\nnotes{rest}\ntempo {60 * 22_050 / usual}\n")
+  @samples_per_beat = usual
+}
+
+// It never begins before the song.
+fn MadeUpSong.add_count(edit self) {
+  if @count is not none { return }
+  dots = @up_to(min(8, @thirds.size / 3))
+  @source.add("count {dots}\n")
+  @count = (@source.count("\n"), dots)
 }
 
 // Adds any number of marks, which may share a sector.
@@ -106,6 +131,11 @@ const joiners = ascii_set("-_")
 
 fn MadeUpSong.add_line(edit self, longest_note: Int, longest_syllable: Int) {
   var notes = "notes", words = "words ", text = "", syllables = List<Syllable>()
+  count = @count.take().map(((number, dots)) => Count {
+    number,
+    beats: List.filled_by(dots, at => @thirds[@thirds.size - 3 * (dots - at)]),
+  })
+
   for left in reverse 0..@up_to(5) {
     (first, start) = (text.size, @sector())
     for _ in 0..@up_to(longest_syllable) { text.push_char(Char(u8(97 + @rng.below(26)))) }
@@ -126,7 +156,7 @@ fn MadeUpSong.add_line(edit self, longest_note: Int, longest_syllable: Int) {
   }
 
   @source.add("{notes}\n{words}\n")
-  @lines.push(Line { number: @source.count("\n"), text, kind: :words(syllables) })
+  @lines.push(Line { number: @source.count("\n"), text, kind: :words(syllables, count) })
 }
 
 // What comes between two syllables. A hyphen is only shown inside a word.
@@ -136,20 +166,38 @@ fn MadeUpSong.joint_after(edit self, words: Str) -> Text {
 }
 
 // What can be read in one text row, and the ink of each column of tiles, of which a letter has two.
-pub data Reading { text: Text = "", inks: List<Ink> = [] }
+// `dots` has the first column of each dot that's in view above it.
+pub data Reading { text: Text = "", inks: List<Ink> = [], dots: List<Int> = [] }
 
 const letters_by_shape = Map.of(
   List.filled_by(95, at => u8(32 + at)),
   letter => (List.filled_by(4, at => u64(font.tile(letter, at / 2, at % 2))), Char(letter)),
 )
 
-// Reads the four text rows. The test fails if anything is in view but whole letters in those rows.
+// Reads the four text rows. The test fails if anything is in view but whole letters in those rows,
+// and whole white dots just above them.
 pub fn read_screen(memory: Screen) -> List<Reading> {
-  for row in [0, 3, 6, 9, 12] {
-    for column in 0..84 { expect memory.tile(column, row).ink == :hidden }
+  for column in 0..84 { expect memory.tile(column, 12).ink == :hidden }
+  [1, 4, 7, 10].map(top => Reading { ..read_row(memory, top), dots: read_dots(memory, top - 1) })
+}
+
+fn read_dots(memory: Screen, row: Int) -> List<Int> {
+  var dots = List<Int>(), column = 0
+  while column < 84 {
+    if memory.tile(column, row).ink is :hidden {
+      column += 1
+      continue
+    }
+
+    for half in 0..2 {
+      expect memory.tile(column + half, row) == Tile { pixels: font.dot_tile(half), ink: :waiting }
+    }
+
+    dots.push(column)
+    column += 2
   }
 
-  [1, 4, 7, 10].map(top => read_row(memory, top))
+  dots
 }
 
 fn read_row(memory: Screen, top: Int) -> Reading {

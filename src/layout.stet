@@ -1,4 +1,5 @@
 // Where lyrics go on the screen. Lines take the four text rows in turn, and each is centered.
+// Above each text row is a spare row of tiles, for the dots of a count.
 must only panic explicitly
 
 import ./font { tiles_across, tiles_down }
@@ -11,6 +12,7 @@ pub const text_rows = 4
 pub type Place { pub readonly text: Str, pub readonly area: Area }
   claim @area.right - @area.left + 1 == @text.size * tiles_across
   claim @area.bottom - @area.top + 1 == tiles_down
+  claim @area.top >= 1 and @area.left < screen.columns / 2
   claim every byte in @text.bytes { font.Letter.of(byte) is not none }
 
 pub fn place(song: Song, line_index: Size) -> Place {
@@ -30,6 +32,18 @@ pub fn Place.area_of(self, syllable: song.Syllable) -> Area {
     ..@area,
     left: @area.left + syllable.first * tiles_across,
     right: @area.left + syllable.after * tiles_across - 1,
+  }
+}
+
+// The tiles of the dots `first..after`, which begin over the line's first letter.
+pub fn Place.area_of_dots(self, first: Size, after: Size) -> Area {
+  require first < after <= song.max_dots
+
+  Area {
+    left: @area.left + first * tiles_across,
+    top: @area.top - 1,
+    right: @area.left + after * tiles_across - 1,
+    bottom: @area.top - 1,
   }
 }
 

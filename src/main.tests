@@ -137,6 +137,56 @@ test "a caption that cannot fit is named, with an allowance or with advice" with
   })
 }
 
+test "a caption and a count cost the commands that they should" with scenarios {
+  with_tool(() => {
+    write_file("a.song", "notes r:16\ncaption Take-off  _ 2\ncount 4\nnotes C4\nwords go\n")
+    expect run_command("pack a.song a.disc --allowance 1") == CommandResult {}
+    expect run_command("info a.disc").stdout.lines() == [
+      "length     0:09.50 (475 sectors)",
+      "allowance  1",
+      "commands   64 tile and 14 color, in 475 slots",
+      "load       0 in 397 sectors",
+      "load       1 in 78 sectors",
+    ]
+  })
+}
+
+test "a count that cannot fit is named, with an allowance or with advice" with scenarios {
+  (source, options, message) = each(
+    (
+      "tempo 60\nnotes r:2\ntempo 240\ncount 3\nnotes r:2 C4\nwords go\n",
+      "--notice 1s",
+      `a.song:4: the count for "go" cannot fit: drawing it takes 6 commands, and there's room for `
+        + "2 from 0:00.00 to 0:00.00. The song would fit with --allowance 7.",
+    ),
+    (
+      "notes r:9 C4\nwords a\ncount 1\nnotes C4\nwords go\n",
+      "--allowance 1",
+      `a.song:3: the count for "go" cannot fit: putting out a dot takes 1 command, and there's `
+        + "room for 0 from 0:04.50 to 0:04.50. The song would fit with --allowance 2.",
+    ),
+    (
+      "tempo 60\nnotes r:22\nmark late\ncount 8\nnotes r:2 C4\nwords go\n",
+      "",
+      `a.song:4: the count for "go" cannot fit: it begins at 0:16.00 and can't be drawn until `
+        + "0:18.00, which is too little notice. No allowance fits the whole song: shorten or drop "
+        + "this count, or lower --notice.",
+    ),
+  )
+  with_tool(() => {
+    write_file("a.song", source)
+    expect run_command("pack a.song a.disc {options}") == refused(1, message)
+    expect read_file_bytes("a.disc") is none
+  })
+}
+
+test "a count may begin before the run-in of a mark that's on its last beat" with scenarios {
+  with_tool(() => {
+    write_file("a.song", "tempo 60\nnotes r:23\nmark late\ncount 8\nnotes r:1 C4\nwords go\n")
+    expect run_command("pack a.song a.disc") == CommandResult {}
+  })
+}
+
 test "pack's other refusals" with scenarios {
   with_tool(() => {
     write_file("b.song", "notes C4\nwords la la")

@@ -1,25 +1,17 @@
-// Tells a song's author why a line cannot fit, and what would help.
+// Tells a song's author why a line or a count cannot fit, and what would help.
 import ./planner { CannotFit, Settings, Task }
 import ./sector { Allowance }
-import ./song { Mistake, Song }
+import ./song { Count, Line, Mistake, Song, count_advice }
 import ./timeline { time_text }
 
 pub fn explain(song: Song, settings: Settings, missed: CannotFit) -> Mistake {
   line = song.lines[missed.job.line_index]
-  window = missed.job.window
-  from = time_text(window.release)
-  reason = if line.kind is :caption(start, end) and end - start < planner.caption_time {
-    "it has to be in view for a second, and its notes last {time_text(end - start)}"
-  } else if window.deadline < window.release {
-    "it's sung at {time_text(line.start())} and can't be drawn until {from}, "
-      + "which is too little notice"
-  } else {
-    "{action(missed.job.task)} takes {missed.needed.with_noun("command", "commands")}, and there's "
-      + "room for {missed.room} from {from} to {time_text(window.deadline)}"
-  }
-
+  count = count_named(line, missed.job.task)
+  name = if count is none { "\"{line.text}\"" } else { "the count for \"{line.text}\"" }
   advice = if smallest_allowance(song, settings) is some(allowance) {
     "The song would fit with --allowance {allowance}"
+  } else if count is not none {
+    "{count_advice}"
   } else if line.kind is :caption(_, _) {
     "No allowance fits the whole song: give this caption more time"
   } else {
@@ -27,7 +19,36 @@ pub fn explain(song: Song, settings: Settings, missed: CannotFit) -> Mistake {
     "No allowance fits the whole song: add a rest {place}, or lower --notice"
   }
 
-  Mistake { line_number: line.number, message: "\"{line.text}\" cannot fit: {reason}. {advice}." }
+  Mistake {
+    line_number: count?.number else line.number,
+    message: "{name} cannot fit: {reason(line, missed)}. {advice}.",
+  }
+}
+
+// The line's count, if the task is one of its dots' and not the line's own.
+fn count_named(line: Line, task: Task) -> Count? {
+  match task {
+    :draw | :show(_) | :highlight(_) | :hide => none
+    :draw_dots(_) | :show_dots(_) | :put_out(_) => line.count()
+  }
+}
+
+fn reason(line: Line, missed: CannotFit) -> Text {
+  window = missed.job.window
+  from = time_text(window.release)
+  if line.kind is :caption(start, end) and end - start < planner.caption_time {
+    "it has to be in view for a second, and its notes last {time_text(end - start)}"
+  } else if window.deadline < window.release {
+    timing = match count_named(line, missed.job.task) {
+      some(count) => "it begins at {time_text(count.first_beat())}"
+      none => "it's sung at {time_text(line.start())}"
+    }
+
+    "{timing} and can't be drawn until {from}, which is too little notice"
+  } else {
+    "{action(missed.job.task)} takes {missed.needed.with_noun("command", "commands")}, and there's "
+      + "room for {missed.room} from {from} to {time_text(window.deadline)}"
+  }
 }
 
 // A line can't be drawn before the run-in of the last mark above it, and a rest before that mark
@@ -39,10 +60,11 @@ fn place_for_rest(song: Song, index: Size) -> Text {
 }
 
 table action(task: Task) -> Str {
-  :draw         => "drawing it"
-  :show(_)      => "showing it"
-  :highlight(_) => "highlighting it"
-  :hide         => "hiding it"
+  :draw or :draw_dots(_)    => "drawing it"
+  :show(_) or :show_dots(_) => "showing it"
+  :put_out(_)               => "putting out a dot"
+  :highlight(_)             => "highlighting it"
+  :hide                     => "hiding it"
 }
 
 // The smallest allowance above the one that failed at which the whole song fits.

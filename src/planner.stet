@@ -1,7 +1,8 @@
 // Decides which sector carries each command, by earliest deadline.
 //
 // A line is drawn while it's hidden, shown, highlighted a syllable at a time, and hidden again.
-// A caption is a line with no syllables.
+// A caption is a line with no syllables. A count's dots are drawn and shown in the same way, and
+// then put out one at a time.
 //
 // Each of those jobs has a window of sectors. Jobs are taken in order of deadline, and each command
 // goes in the first sector of its window that has room. All commands are the same size, so if that
@@ -14,18 +15,22 @@ must only panic explicitly
 part feasibility
 
 import ./channel { Channel, Window }
+import ./font
 import ./layout { Place, text_rows }
 import ./promises
 import ./rehearsal
 import ./screen { Area, Command, Ink }
 import ./sector { Allowance }
-import ./song { Line, Song, Syllable }
+import ./song { Count, DotCount, Line, Song, Syllable }
 import ./timeline { SectorCount, sectors_per_second }
 
 // Unless its notice is longer, a line waits hidden until it's this near, in lines and in time. A
 // song that can't afford that gets a head start, and shows its lines that many sectors sooner.
 const preview_lines = 2
 const preview_time = 6 * sectors_per_second
+
+// Dots wait in the same way until their first beat is this near, and get the same head start.
+const count_preview_time = 2 * sectors_per_second
 
 // A caption is in view at most this long after its notes start, and at least this long before they
 // end.
@@ -38,7 +43,16 @@ const hide_time = sectors_per_second / 2
 // `notice` is how many sectors before its first highlight a line has to be in view.
 pub data Settings { allowance: Allowance, notice: SectorCount }
 
-pub type Task = draw | show(Ink) | highlight(Syllable) | hide
+// `put_out` names its dot by counting from the left, and from 1.
+pub type Task =
+  | draw
+  | show(Ink)
+  | highlight(Syllable)
+  | hide
+  | draw_dots(DotCount)
+  | show_dots(DotCount)
+  | put_out(DotCount)
+
 pub data Job { line_index: Size, task: Task, window: Window }
 
 spec fn belongs_to(job: Job, song: Song) -> Bool {
@@ -196,6 +210,10 @@ fn jobs_by_deadline(song: Song, notice: SectorCount, head_start: Size) -> List<J
 
   var jobs = List<Job>()
   for line_index, line in song.lines {
+    if line.count() is some(count) {
+      jobs.extend(count_jobs(song, line_index, count, notice, head_start))
+    }
+
     drawing = draw_window(song, line_index, notice)
     showing = show_window(song, line_index, notice, head_start)
     jobs.push(Job { line_index, task: :draw, window: drawing })
@@ -211,32 +229,61 @@ fn jobs_by_deadline(song: Song, notice: SectorCount, head_start: Size) -> List<J
   jobs
 }
 
+fn count_jobs(
+  song: Song,
+  line_index: Size,
+  count: Count,
+  notice: SectorCount,
+  head_start: Size,
+) -> List<Job> {
+  // A player that restarts at the last beat or later never sees a dot.
+  release = first_drawable(song, line_index, last_restart: count.last_beat() - 1)
+  drawing = Window { release, deadline: count.first_beat() - notice }
+  showing = preview_window(drawing, count.first_beat() - count_preview_time, head_start)
+  dots = count.beats.size
+  var jobs: List<Job> = [
+    Job { line_index, task: :draw_dots(dots), window: drawing },
+    Job { line_index, task: :show_dots(dots), window: showing },
+  ]
+
+  for at, beat in count.beats {
+    jobs.push(Job { line_index, task: :put_out(dots - at), window: exactly(beat) })
+  }
+
+  jobs
+}
+
 fn draw_window(song: Song, index: Size, notice: SectorCount) -> Window {
   require index < song.lines.size
 
   line = song.lines[index]
+  release = first_drawable(song, index, last_restart: line.start())
+  Window { release, deadline: due(line, notice) }
+}
+
+// The first sector in which a line, or its dots, may be drawn. A player that restarts at any mark
+// up to sector `last_restart` has to receive all of it.
+fn first_drawable(song: Song, index: Size, last_restart: Int) -> Size {
   var release = 0
   if song.lines.get(index - text_rows) is some(occupant) { release = finish(occupant) }
-
-  // A player that restarts at the mark before the line has to receive all of it.
-  if song.marks.get(marks_before(song, line) - 1) is some(mark) {
+  if song.marks.get(marks_up_to(song, last_restart) - 1) is some(mark) {
     release = max(release, mark.entry())
   }
 
-  Window { release, deadline: due(line, notice) }
+  release
 }
 
 // The sector by which a line has to be in view.
 fn due(line: Line, notice: SectorCount) -> Int {
   match line.kind {
-    :words(_) => line.start() - notice
+    :words(_, _) => line.start() - notice
     :caption(start, end) => min(start + caption_delay, end - caption_time)
   }
 }
 
 fn first_ink(line: Line) -> Ink {
   match line.kind {
-    :words(_) => :waiting
+    :words(_, _) => :waiting
     :caption(_, _) => :sung
   }
 }
@@ -255,6 +302,11 @@ fn show_window(song: Song, index: Size, notice: SectorCount, head_start: Size) -
     wanted = max(wanted, earlier.start())
   }
 
+  preview_window(drawing, wanted, head_start)
+}
+
+// When something that's drawn in this window may be shown, if it's to be hidden until `wanted`.
+fn preview_window(drawing: Window, wanted: Int, head_start: Size) -> Window {
   Window { ..drawing, release: max(drawing.release, min(wanted, drawing.deadline) - head_start) }
 }
 
@@ -270,12 +322,15 @@ fn hide_window(song: Song, index: Size, notice: SectorCount) -> Window {
   }
 
   // A player that restarts at the next mark may never have received the line.
-  if song.marks.get(marks_before(song, line)) is some(mark) { deadline = min(deadline, mark.start) }
+  if song.marks.get(marks_up_to(song, line.start())) is some(mark) {
+    deadline = min(deadline, mark.start)
+  }
+
   Window { release, deadline }
 }
 
-fn marks_before(song: Song, line: Line) -> Size {
-  song.marks.partition_point(mark => mark.start <= line.start())
+fn marks_up_to(song: Song, sector: Int) -> Size {
+  song.marks.partition_point(mark => mark.start <= sector)
 }
 
 // The first sector in which a line may be hidden. That's its own last one, if no highlight starts
@@ -293,6 +348,9 @@ fn commands_for(task: Task, place: Place) -> List<Command> {
     :show(ink) => [:color(place.area, ink)]
     :highlight(syllable) => [:color(place.area_of(syllable), :singing)]
     :hide => [:color(place.area, :hidden)]
+    :draw_dots(dots) => dot_commands(place, dots)
+    :show_dots(dots) => [:color(place.area_of_dots(0, dots), :waiting)]
+    :put_out(dot) => [:color(place.area_of_dots(dot - 1, dot), :hidden)]
   }
 }
 
@@ -310,4 +368,11 @@ fn tile_commands(place: Place) -> List<Command> {
   }
 
   commands
+}
+
+fn dot_commands(place: Place, dots: DotCount) -> List<Command> {
+  area = place.area_of_dots(0, dots)
+  List.filled_by(dots * font.tiles_across, across => {
+    Command.tile(area.left + across, area.top, font.dot_tile(across % font.tiles_across))
+  })
 }

@@ -57,6 +57,35 @@ test "a singer sees whole lines in time, and each syllable lights up on its note
   }
 }
 
+test "a singer sees all of a count's dots in time, one fewer on each beat, and no others" (
+  seed: u64,
+  allowance: Allowance,
+  asked: Notice,
+) {
+  tune = any_song(seed)
+  notice = asked.sectors()
+  views = watch(plan(tune, Settings { allowance, notice }) catch _ { return })
+  head_start = least_head_start(tune, allowance, notice)
+  for row in 0..4 {
+    var expected = List.filled(views.size, List<Int>())
+    for index in row..tune.lines.size by 4 {
+      line = tune.lines[index]
+      beats = line.count()?.beats else continue
+      due = beats[0] - notice
+      soonest = max(min(beats[0] - 100, due) - head_start, 0)
+      free = tune.lines.get(index - 4).map(earlier => finish_by_the_rules(earlier)) else 0
+      var shown = max(soonest, free)
+      while shown < due and views[shown][row].dots.is_empty() { shown += 1 }
+      for now in shown..line.start() {
+        lit = beats.count(beat => now < beat)
+        expected[now] = List.filled_by(lit, at => 42 - line.text.size + 2 * at)
+      }
+    }
+
+    expect views.map(view => view[row].dots) == expected
+  }
+}
+
 // The first sector in which a line may be in view, and the one by which it has to be gone.
 fn longest_stay(tune: Song, index: Size, notice: Int, head_start: Int) -> (Int, Int) {
   line = tune.lines[index]
@@ -72,7 +101,7 @@ fn longest_stay(tune: Song, index: Size, notice: Int, head_start: Int) -> (Int, 
 
 fn due_by_the_rules(line: Line, notice: Int) -> Int {
   match line.kind {
-    :words(syllables) => syllables[0].start - notice
+    :words(syllables, _) => syllables[0].start - notice
     :caption(start, end) => min(start + 100, end - 50)
   }
 }
@@ -102,12 +131,13 @@ fn jobs_by_the_rules(tune: Song, notice: Int, head_start: Int) -> List<Job> {
       if other == line_index + 4 { gone = min(gone, max(dues[other], finished)) }
     }
 
+    var tasks = count_by_the_rules(tune, line, drawable, notice, head_start)
     for mark in tune.marks {
       if mark.start <= start { drawable = max(drawable, mark.start - 200) }
       if mark.start > start { gone = min(gone, mark.start) }
     }
 
-    var tasks: List<(Task, Int, Int)> = [(:draw, drawable, in_view)]
+    tasks.push((:draw, drawable, in_view))
     if line.kind is :caption(_, _) {
       tasks.push((:show(:sung), start, in_view))
     } else {
@@ -122,6 +152,27 @@ fn jobs_by_the_rules(tune: Song, notice: Int, head_start: Int) -> List<Job> {
   }
 
   jobs.sorted_by(job => job.window.deadline)
+}
+
+// The tasks of a line's count, each with its first and last sector. Its row is free from `free`.
+fn count_by_the_rules(
+  tune: Song,
+  line: Line,
+  free: Int,
+  notice: Int,
+  head_start: Int,
+) -> List<(Task, Int, Int)> {
+  beats = line.count()?.beats else return []
+  var drawable = free
+  for mark in tune.marks {
+    if beats.any(beat => mark.start < beat) { drawable = max(drawable, mark.start - 200) }
+  }
+
+  near = beats[0] - max(100, notice) - head_start
+  var tasks: List<(Task, Int, Int)> = [(:draw_dots(beats.size), drawable, beats[0] - notice)]
+  tasks.push((:show_dots(beats.size), max(drawable, near), beats[0] - notice))
+  for at, beat in beats { tasks.push((:put_out(beats.size - at), beat, beat)) }
+  tasks
 }
 
 test "each job may use every sector that the rules allow it, and no other" (
@@ -141,6 +192,7 @@ fn fit_in_some_order(tune: Song, jobs: [Job], allowance: Int) -> Bool {
     (from, to) = (first.window.release, last.window.deadline)
     demand = jobs.sum(job => {
       if job.window.release < from or job.window.deadline > to { return 0 }
+      if job.task is :draw_dots(dots) { return 2 * dots }
       if job.task is :draw { 4 * tune.lines[job.line_index].text.size } else { 1 }
     })
 
@@ -338,6 +390,49 @@ test "the made-up songs that fit include every awkward case, even with a long no
   }
 
   expect seen.keys().sorted() == [" _", "--", "-_", "last mark", "shared sector", "tempo 2100"]
+}
+
+test "the made-up songs that fit include every awkward case of a count" {
+  var seen = Set<Text>()
+  for seed in 0..200 {
+    tune = song.parse(made_up_song(u64(seed), has_cues: true).source)
+    if not fits(tune, 8, 25) { continue }
+    for index, line in tune.lines {
+      count = line.count() else continue
+      (first, last) = (count.first_beat(), count.last_beat())
+      if tune.marks.any(mark => first < mark.start < last) { seen.add("mark") }
+      if tune.lines.get(index - 4)?.count() is not none { seen.add("same row") }
+      before = tune.lines.get(index - 1) else continue
+      if first < before.end() {
+        seen.add(if before.kind is :caption(_, _) { "caption" } else { "words" })
+      }
+
+      if first < (before.count()?.last_beat() else 0) { seen.add("count") }
+    }
+  }
+
+  expect seen.keys().sorted() == ["caption", "count", "mark", "same row", "words"]
+}
+
+test "dots stay hidden until two seconds before their first beat, unless the notice is longer" {
+  (notice, shown) = each((25, 250), (100, 250), (101, 249))
+  tune = song.parse("tempo 60\ncount 3\nnotes r:10 C4\nwords go")
+  views = watch(plan(tune, Settings { allowance: 8, notice }))
+  expect views.find_where(view => view[0].dots == [40, 42, 44]) == shown
+  expect [349, 350, 399, 400, 449, 450].map(now => views[now][0].dots.size) == [3, 2, 2, 1, 1, 0]
+}
+
+test "dots are shown a sector early, if a highlight fills the sector in which they're due" {
+  tune = song.parse("tempo 3000\nnotes r:200 C4\nwords a\ncount 1\nnotes r:100 C4\nwords b")
+  views = watch(plan(tune, Settings { allowance: 1, notice: 100 }))
+  expect views.find_where(view => view[1].dots == [41]) == 199
+}
+
+test "beats that share a sector put their dots out together, if it has room" {
+  source = "notes r:99\ntempo 9000\ncount 3\nnotes r:3 C4:3\nwords go"
+  expect misfit(source, 2) == "go"
+  views = watch(plan(song.parse("tempo 3000\n{source}"), Settings { allowance: 3, notice: 1 }))
+  expect views[98][0].dots.size == 3 and views[99][0].dots.is_empty()
 }
 
 test "the sung color sweeps across a held syllable" {

@@ -41,6 +41,14 @@ test "a made-up song plays from its disc on time, and the same from every mark" 
 
   straight = frames(opened, none)
   for index, line in made.lines {
+    if line.count() is some(count) {
+      for at, beat in count.beats {
+        column = 42 - line.text.size + 2 * (count.beats.size - 1 - at)
+        expect straight[beat - 1].view[index % 4].dots.has(column)
+        expect not straight[beat].view[index % 4].dots.has(column)
+      }
+    }
+
     for sung in line.syllables() {
       for (now, ink) in [(sung.start - 1, screen.Ink.waiting), (sung.start, screen.Ink.singing)] {
         reading = straight[now].view[index % 4]

@@ -13,8 +13,22 @@ pub const max_letters = 40
 pub data Syllable { first: Size, after: Size, start: Size, end: Size }
   where first < after, start < end
 
+pub const max_dots = 8
+pub type DotCount = Int where 1 <= it <= max_dots
+
+// The sectors in which the beats before a line start, one for each of its dots. `number` is the
+// count's own line in the song file.
+pub data Count { number: Size, beats: List<Size> }
+  where 1 <= beats.size <= max_dots, beats.is_sorted()
+
+pub fn Count.first_beat(self) -> Size { @beats[0] }
+pub fn Count.last_beat(self) -> Size { @beats[@beats.size - 1] }
+
+pub const count_advice =
+  "No allowance fits the whole song: shorten or drop this count, or lower --notice"
+
 // Words are sung. A caption is only shown, for notes and rests that last the sectors `start..end`.
-pub type Kind = words(syllables: List<Syllable>) | caption(start: Size, end: Size)
+pub type Kind = words(syllables: List<Syllable>, count: Count?) | caption(start: Size, end: Size)
 
 // `number` is the line's number in the song file.
 pub data Line { number: Size, text: Text, kind: Kind }
@@ -24,28 +38,37 @@ fn is_drawable(text: Str) -> Bool { text.bytes.all(byte => font.Letter.of(byte) 
 
 fn Kind.suits(self, text: Str) -> Bool {
   match self {
-    :words(syllables) => syllables.size > 0 and syllables.all(sung => sung.after <= text.size)
+    :words(syllables, count) => syllables.size > 0
+      and syllables.all(sung => sung.after <= text.size)
+      and (count?.last_beat() else 0) <= syllables[0].start
     :caption(start, end) => start <= end
   }
 }
 
 pub fn Line.syllables(self) -> [Syllable] {
   match @kind {
-    :words(syllables) => syllables
+    :words(syllables, _) => syllables
     :caption(_, _) => []
+  }
+}
+
+pub fn Line.count(self) -> read Count? {
+  match @kind {
+    :words(_, count) => count
+    :caption(_, _) => none
   }
 }
 
 pub fn Line.start(self) -> Size {
   match @kind {
-    :words(syllables) => syllables[0].start
+    :words(syllables, _) => syllables[0].start
     :caption(start, _) => start
   }
 }
 
 pub fn Line.end(self) -> Size {
   match @kind {
-    :words(syllables) => syllables[syllables.size - 1].end
+    :words(syllables, _) => syllables[syllables.size - 1].end
     :caption(_, end) => end
   }
 }
@@ -104,9 +127,13 @@ fn complain(take message: Text) -> never { fail Complaint { message } }
 pub fn parse(source: [u8]) -> Song {
   var parser = Parser {}
   for index, bytes in source.lines() {
-    parser.read_line(bytes, index + 1) catch e {
-      fail Mistake { line_number: index + 1, message: e.message }
+    parser.read_line(bytes, index + 1) catch Complaint(complaint) {
+      fail Mistake { line_number: index + 1, message: complaint.message }
     }
+  }
+
+  if parser.count is some(unused) {
+    fail Mistake { line_number: unused.number, message: "a count needs words after it" }
   }
 
   Song {
@@ -121,12 +148,16 @@ pub fn parse(source: [u8]) -> Song {
 // first note or rest.
 data Phrase { first_note: Size, start: Size }
 
+// A `count` line that's waiting for its words.
+data PendingCount { number: Size, dots: DotCount }
+
 type Parser {
   melody: Melody = Melody(),
   lines: List<Line> = [],
   marks: List<Mark> = [],
   mark_names: Set<Text> = Set(),
   phrase: Phrase? = none,  // This is none unless the line before was `notes`.
+  count: PendingCount? = none,
 }
   claim lines_are_in_order(@lines)
   claim marks_are_in_order(@marks)
@@ -156,10 +187,17 @@ fn Parser.read_line(edit self, bytes: [u8], number: Size) {
     ["tempo", digits] => @melody.beats_per_minute = melody.parse_positive(digits)
       else complain("a tempo is a whole number of beats a minute, from 1 up")
     ["mark", name] => @add_mark(name)
+    ["count", ..] => @add_count(words[1..], number)
     ["notes", _, ..] => @add_notes(words[1..])
     ["words", _, ..] => {
       first_note = phrase?.first_note else complain("words have to come just after their notes")
-      @lines.push(set_to_notes(words[1..], @melody.notes[first_note..], number))
+      (lyrics, syllables) = set_to_notes(words[1..], @melody.notes[first_note..])
+      var count: Count? = none
+      if @count.take() is some(pending) {
+        count = set_to_beats(pending, @melody, @melody.notes[first_note])
+      }
+
+      @lines.push(Line { number, text: lyrics, kind: :words(syllables, count) })
     }
     ["caption"] => complain("a caption needs some text")
     ["caption", _, ..] => {
@@ -168,7 +206,7 @@ fn Parser.read_line(edit self, bytes: [u8], number: Size) {
       @lines.push(Line { number, text: caption_text(words[1..]), kind })
     }
     else => complain(
-      "expected `tempo N`, `mark NAME`, `notes NOTE...`, `words WORD...` or `caption TEXT`"
+      "expected `tempo N`, `mark NAME`, `notes NOTE...`, `words WORD...`, `caption TEXT` or `count N`"
     )
   }
 }
@@ -181,6 +219,34 @@ fn Parser.add_mark(edit self, word: Str) {
   if @mark_names.has(name) { complain("there's already a mark named {name}") }
   @mark_names.add(name)
   @marks.push(Mark { name, start: @melody.end_sector() })
+}
+
+fn Parser.add_count(edit self, words: [Str], number: Size) {
+  dots = parse_dots(words) else complain("a count is a whole number of dots, from 1 to {max_dots}")
+  if @count is some(earlier) {
+    complain("the next words already have a count, on line {earlier.number}")
+  }
+
+  @count = PendingCount { number, dots }
+}
+
+fn parse_dots(words: [Str]) -> DotCount? {
+  [digits] = words else return none
+  DotCount.of(try digits.parse_digits(10))
+}
+
+fn set_to_beats(count: PendingCount, tune: Melody, first_note: Note) -> Count {
+  var beats = List<Size>()
+  for left in reverse 1..count.dots + 1 {
+    beat = tune.beats_before(first_note, u8(left)) else fail Mistake {
+      line_number: count.number,
+      message: "the count cannot fit: it would begin before the song does. {count_advice}.",
+    }
+
+    beats.push(beat)
+  }
+
+  Count { number: count.number, beats }
 }
 
 fn Parser.add_notes(edit self, words: [Str]) {
@@ -219,13 +285,16 @@ spec fn are_pieces_of(pieces: [Piece], text: Str) -> Bool {
   }
 }
 
-fn set_to_notes(words: [Str], notes: [Note], number: Size) -> Line {
+// Returns the text that's shown, and its syllables.
+fn set_to_notes(words: [Str], notes: [Note]) -> (Text, List<Syllable>) {
   proved require words.size > 0 and melody.are_in_order(notes)
   claim if succeeds {
-    syllables_are_in_order(result.syllables())
+    sung = result.1
+    syllables_are_in_order(sung)
       and notes.size > 0
-      and result.start() == notes[0].start / samples_per_sector
-      and result.end() == notes[notes.size - 1].end / samples_per_sector
+      and sung.size > 0
+      and sung[0].start == notes[0].start / samples_per_sector
+      and sung[sung.size - 1].end == notes[notes.size - 1].end / samples_per_sector
   }
 
   (text, pieces) = split_words(words)
@@ -253,7 +322,7 @@ fn set_to_notes(words: [Str], notes: [Note], number: Size) -> Line {
     }
   }
 
-  Line { number, text, kind: :words(syllables) }
+  (text, syllables)
 }
 
 // Returns the text that's shown, and its pieces.

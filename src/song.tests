@@ -20,11 +20,14 @@ test "a song with every kind of line" {
     Line {
       number: 7,
       text: "Glory be!",
-      kind: :words([
-        Syllable { first: 0, after: 3, start: 100, end: 300 },
-        Syllable { first: 3, after: 5, start: 300, end: 350 },
-        Syllable { first: 6, after: 9, start: 350, end: 375 },
-      ]),
+      kind: :words(
+        [
+          Syllable { first: 0, after: 3, start: 100, end: 300 },
+          Syllable { first: 3, after: 5, start: 300, end: 350 },
+          Syllable { first: 6, after: 9, start: 350, end: 375 },
+        ],
+        none,
+      ),
     },
   ]
 }
@@ -103,7 +106,7 @@ fn mistake(source: Str) -> Text {
 }
 
 test mistake {
-  "\nsing la"                    => "2: expected `tempo N`, `mark NAME`, `notes NOTE...`, `words WORD...` or `caption TEXT`"
+  "\nsing la"                    => "2: expected `tempo N`, `mark NAME`, `notes NOTE...`, `words WORD...`, `caption TEXT` or `count N`"
   "tempo 0"                      => "1: a tempo is a whole number of beats a minute, from 1 up"
   "mark a.b"                     => "1: a mark's name is up to 28 letters, digits, - and _"
   "mark a\nmark a"               => "2: there's already a mark named a"
@@ -134,6 +137,40 @@ test "a caption needs text that a row can show, and notes of its own" {
     (
       "notes r\ncaption a {"o".repeat(39)}",
       "2: \"a {"o".repeat(39)}\" cannot fit: it has 41 letters, and a row holds 40",
+    ),
+  )
+  expect mistake(source) == expected
+}
+
+test "a count passes over a caption, and ends a beat before its words' first note" {
+  lines =
+    parse("count 3\nnotes r:2\ncaption Solo\nnotes r:2 C4\nwords go\nnotes C4\nwords on").lines
+  expect lines.map(line => line.count()) == [none, Count { number: 1, beats: [25, 50, 75] }, none]
+}
+
+test "a count needs from one to eight dots" {
+  dots = each("", "0", "9", "-1", "1/2", "two", "3 4", "99999999999999999999")
+  expect mistake("notes r:20\ncount {dots}\nnotes C4\nwords go")
+    == "2: a count is a whole number of dots, from 1 to 8"
+}
+
+test "a count needs words of its own, and beats before them" {
+  (source, expected) = each(
+    (
+      "count 1\nnotes r:9\ncaption Solo\ncount 1",
+      "4: the next words already have a count, on line 1",
+    ),
+    (
+      "notes r:8 C4\nwords go\ncount 2\nnotes r:8\ncaption The end\n",
+      "3: a count needs words after it",
+    ),
+    ("notes r:9 C4\ncount 1\nwords go", "3: words have to come just after their notes"),
+    ("notes r:9\ncount 1\ncaption Solo", "3: a caption has to come just after its notes"),
+    ("count 8\nnotes r:8 C4\nwords go", "none"),
+    (
+      "count 8\nnotes r:799/100 C4\nwords go",
+      "1: the count cannot fit: it would begin before the song does. No allowance fits the whole "
+        + "song: shorten or drop this count, or lower --notice.",
     ),
   )
   expect mistake(source) == expected
