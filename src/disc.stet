@@ -21,6 +21,7 @@ pub fn write<E>(song: Song, channel: Channel, add: fn([u8]) fails E) {
   // Only a side channel that keeps the song's promises can be written.
   proved require channel.sectors.size == song.sector_count
   proved require promises.syllables_are_ready(song, channel.sectors)
+  proved require promises.dots_are_on_time(song, channel.sectors)
   proved require promises.restarts_are_seamless(song, channel.sectors)
 
   // The pieces are the song's table of contents, and then each sector with its planned commands.

@@ -71,6 +71,7 @@ pub fn plan(song: Song, settings: Settings) -> Channel {
     result.allowance == settings.allowance
       and result.sectors.size == song.sector_count
       and promises.syllables_are_ready(song, result.sectors)
+      and promises.dots_are_on_time(song, result.sectors)
       and promises.restarts_are_seamless(song, result.sectors)
   }
 
@@ -89,6 +90,7 @@ pub fn plan(song: Song, settings: Settings) -> Channel {
   }
 
   if not rehearsal.highlights_are_ready(song, channel.sectors) { panic("a syllable isn't ready") }
+  if not rehearsal.dots_are_on_time(song, channel.sectors) { panic("a dot isn't on time") }
   if not rehearsal.restarts_match(song, channel.sectors) { panic("a restart changes the picture") }
   channel
 }

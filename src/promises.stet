@@ -4,7 +4,7 @@
 // layout.stet.
 import ./font
 import ./screen { Command, Ink, Screen, Tile }
-import ./song { Song, Syllable }
+import ./song { Line, Song, Syllable }
 
 // One tile of a player that began with empty memory, and received only `sectors[entry..end]`.
 pub spec fn received(sectors: [List<Command>], entry: Int, end: Int, x: Int, y: Int) -> Tile {
@@ -60,6 +60,42 @@ pub spec fn is_part_of(tile: Tile, text: Str, across: Int, down: Int, ink: Ink) 
     and ' ' <= text[across / 2] <= '~'
     and tile.ink == ink
     and tile.pixels == font.tile(text[across / 2], across % 2, down)
+}
+
+// From the frame before a count's first beat to that of its last, each dot is whole and white until
+// its own beat, and gone from then on.
+pub spec fn dots_are_on_time(song: Song, sectors: [List<Command>]) -> Bool {
+  every index, line in song.lines { is_counted_in(sectors, index, line) }
+}
+
+pub spec fn is_counted_in(sectors: [List<Command>], index: Int, line: Line) -> Bool {
+  if line.count() is some(count) {
+    every frame in count.beats[0] - 1..count.beats[count.beats.size - 1] + 1 {
+      has_dots(sectors, frame, index, line.text, count.beats)
+    }
+  }
+}
+
+// The dots are just above their line, from its first letter on, and the rightmost goes out first.
+pub spec fn has_dots(
+  sectors: [List<Command>],
+  frame: Int,
+  index: Int,
+  text: Str,
+  beats: [Size],
+) -> Bool {
+  every across in 0..2 * beats.size {
+    received(sectors, 0, frame + 1, 42 - text.size + across, index % 4 * 3).visible()
+      == dot_part(across % 2, frame < beats[beats.size - 1 - across / 2])
+  }
+}
+
+pub spec fn dot_part(half: Int, is_lit: Bool) -> Tile {
+  if is_lit and 0 <= half < 2 {
+    Tile { pixels: font.dot_tile(half), ink: :waiting }
+  } else {
+    Tile {}
+  }
 }
 
 // From each mark to the end of the disc, a player that entered four seconds before that mark shows

@@ -2,10 +2,11 @@
 must only panic explicitly
 
 import ./contents { Mark }
+import ./font
 import ./layout { Place }
 import ./promises { frame_matches, has_received, is_ready, is_shown, matches_from, received }
 import ./screen { Area, Command, Ink, Screen, Tile }
-import ./song { Song, Syllable }
+import ./song { Count, Song, Syllable }
 
 pub fn highlights_are_ready(song: Song, sectors: [List<Command>]) -> Bool {
   require sectors.size == song.sector_count
@@ -33,6 +34,41 @@ pub fn highlights_are_ready(song: Song, sectors: [List<Command>]) -> Bool {
       run.play_until(syllable.start + 1)
       if not shows(run.memory, place, syllable, :singing) { return false }
       prove is_shown(sectors, syllable.start, index, line.text, syllable, :singing)
+    }
+  }
+
+  true
+}
+
+// Counts can overlap, but not in the same row, so each row has a play of its own.
+pub fn dots_are_on_time(song: Song, sectors: [List<Command>]) -> Bool {
+  require sectors.size == song.sector_count
+  claim if result { promises.dots_are_on_time(song, sectors) }
+
+  for row in 0..layout.text_rows {
+    if not row_is_counted_in(song, sectors, row) { return false }
+  }
+
+  true
+}
+
+fn row_is_counted_in(song: Song, sectors: [List<Command>], row: Int) -> Bool {
+  require sectors.size == song.sector_count
+  claim if result {
+    every index, line in song.lines {
+      if index % 4 == row { promises.is_counted_in(sectors, index, line) }
+    }
+  }
+
+  var run = Run(sectors, 0)
+  for index, line in song.lines {
+    if index % layout.text_rows != row { continue }
+    count = line.count() else continue
+    if run.next > count.first_beat() { return false }
+    place = layout.place(song, index)
+    for frame in count.first_beat() - 1..count.last_beat() + 1 {
+      run.play_until(frame + 1)
+      if not shows_dots(run.memory, place, count, frame) { return false }
     }
   }
 
@@ -133,6 +169,16 @@ fn shows(memory: Screen, place: Place, syllable: Syllable, ink: Ink) -> Bool {
     every x in area.left..area.right + 1 {
       memory.tile(x, y) == Tile { pixels: place.pixels(x, y), ink }
     }
+  }
+}
+
+fn shows_dots(memory: Screen, place: Place, count: Count, frame: Int) -> Bool {
+  dots = count.beats.size
+  area = place.area_of_dots(0, dots)
+  every across in 0..2 * dots {
+    lit = Tile { pixels: font.dot_tile(across % 2), ink: :waiting }
+    memory.tile(area.left + across, area.top).visible()
+      == if frame < count.beats[dots - 1 - across / 2] { lit } else { Tile {} }
   }
 }
 

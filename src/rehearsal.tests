@@ -38,3 +38,22 @@ test "an old line that comes back into view after the mark is caught" {
   uncover = Command.color(screen.whole, :sung)
   expect verdicts((edit sectors) => sectors[369].push(uncover)) == (true, false)
 }
+
+// Whether the dots are on time after a change to the plan. They're drawn in sector 0, and their
+// beats are in 298 and 299.
+fn counts_in(change: fn(edit List<List<Command>>)) -> Bool {
+  tune = song.parse("tempo 3000\ncount 2\nnotes r:300 C4:10\nwords a")
+  var sectors = copy planner.plan(tune, planner.Settings { allowance: 8, notice: 1 }).sectors
+  change(edit sectors)
+  dots_are_on_time(tune, sectors)
+}
+
+test "a dot's tile may arrive in the sector before the first beat, but no later" {
+  expect counts_in((edit sectors) => move_first(edit sectors, 0, 297))
+  expect not counts_in((edit sectors) => move_first(edit sectors, 0, 298))
+}
+
+test "a dot that goes out a sector early or late is caught" {
+  (from, to) = each((298, 297), (298, 299), (299, 298), (299, 300))
+  expect not counts_in((edit sectors) => move_first(edit sectors, from, to))
+}
