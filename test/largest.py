@@ -1,5 +1,5 @@
 #!/usr/bin/env python3
-"""Runs two full 80-minute discs through the built program: one crowded, one nearly empty."""
+"""Runs three full 80-minute discs through the built program: two crowded, one nearly empty."""
 import os
 
 from recordings import read_images, read_sound, run
@@ -24,6 +24,17 @@ run("play", "a.disc", "--from", "m11000", "--audio", "b.wav", "--video", "b.gif"
 restarted = list(read_images("b.gif"))[1:]
 assert len(restarted) > 416 * 4 and restarted == straight[-len(restarted) :]
 assert len(read_sound("b.wav")) == (416 * 21 + 50) * 882
+os.remove("a.disc")
+
+# Captions, and counts that overlap them and a mark.
+CUES = "count 8\nnotes r:50\ncaption {0:040}\nmark m{0}\nnotes r:4 C4:6\nwords {0:040}\n"
+pack(["notes r:250\n"] + [CUES.format(number) for number in range(3995)])
+run("play", "a.disc", "--video", "a.gif")
+straight = list(read_images("a.gif"))
+assert sum(image[0] for image in straight) == 240_000
+run("play", "a.disc", "--from", "m3900", "--video", "b.gif")
+restarted = list(read_images("b.gif"))[1:]
+assert len(restarted) > 94 * 8 and restarted == straight[-len(restarted) :]
 os.remove("a.disc")
 
 # This picture stands still for longer than one GIF image can last.

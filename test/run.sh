@@ -5,3 +5,6 @@ songs=$(dirname "$0")/../songs
 
 "$PROGRAM" pack "$songs/twinkle.song" twinkle.disc
 test "$(wc -c < twinkle.disc)" -eq $((22 + 3 * 32 + 1420 * 909))
+
+# A song with no counts or captions packs to the bytes that it did before there were any.
+test "$(cksum < twinkle.disc)" = "2785556135 1290898"
