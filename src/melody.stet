@@ -37,6 +37,23 @@ pub type Melody {
   // Notes follow each other, and each lasts at least a sector.
   claim are_in_order(@notes)
   claim every note in @notes { note.end <= sample_at(@length) }
+  // Steps follow each other too, and each lasts as long as its beats do.
+  claim are_rising(@steps)
+  claim every at in 1..@steps.size { @steps[at - 1].ends_at(@steps[at].position, @steps[at].time) }
+  claim if @steps.last() is some(last) { last.ends_at(@position, @length) }
+  claim 0 <= @position <= (@length + @steps.size) * Int.max_value()
+
+spec fn are_rising(steps: [Step]) -> Bool {
+  every at, step in steps {
+    step.position >= 0 and every earlier in 0..at {
+      steps[earlier].position <= step.position and steps[earlier].time <= step.time
+    }
+  }
+}
+
+spec fn Step.ends_at(self, position: Int, time: Int) -> Bool {
+  @position < position and @time + (position - 1 - @position) / @beats_per_minute <= time
+}
 
 pub spec fn are_in_order(notes: [Note]) -> Bool {
   every at, note in notes {
@@ -88,11 +105,45 @@ pub fn Melody.add(edit self, word: Str) {
 // The sector in which a note would start, if it came this many beats before the given one. It's
 // none if that would be before the melody begins.
 pub fn Melody.beats_before(self, note: Note, beats: u8) -> Size? {
+  require beats > 0
+  claim if result is some(sector) { sector <= note.start / timeline.samples_per_sector }
+
   own = try @steps.get(@steps.partition_point(step => sample_at(step.time) <= note.start) - 1)
   position = own.position - i128(beats) * parts_per_beat
-  within = try @steps.get(@steps.partition_point(step => step.position <= position) - 1)
-  time = within.time + (position - within.position) / within.beats_per_minute
-  sample_at(Ticks(time)) / timeline.samples_per_sector
+  within = try @steps.get(@steps_up_to(position) - 1)
+  sample_at(Ticks(within.time_at(position))) / timeline.samples_per_sector
+}
+
+fn Melody.steps_up_to(self, position: i128) -> Size {
+  @steps.partition_point(step => step.position <= position)
+}
+
+fn Step.time_at(self, position: i128) -> i128 {
+  proved require 0 <= @position <= position
+
+  @time + (position - @position) / @beats_per_minute
+}
+
+// Counting further back never gives a later sector.
+pub proof fn beats_are_in_order(melody: Melody, note: Note, near: u8, far: u8) {
+  require 0 < near <= far
+  claim if melody.beats_before(note, near) is some(late)
+      and melody.beats_before(note, far) is some(early) {
+    early <= late
+  }
+
+  spec steps = melody.steps
+  spec own = steps.partition_point(step => sample_at(step.time) <= note.start) - 1
+  if own >= 0 {
+    spec from = steps[own].position - far * parts_per_beat
+    spec to = steps[own].position - near * parts_per_beat
+    spec (first, last) = (melody.steps_up_to(from) - 1, melody.steps_up_to(to) - 1)
+    if first >= 0 {
+      prove first <= last < own
+      prove steps[first].time_at(from) <= steps[first + 1].time
+      prove steps[first].time_at(from) <= steps[last].time_at(to) by { cases first == last }
+    }
+  }
 }
 
 fn sample_at(time: Ticks) -> Size { (time + ticks_per_sample / 2) / ticks_per_sample }

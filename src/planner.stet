@@ -238,6 +238,9 @@ fn count_jobs(
   notice: SectorCount,
   head_start: Size,
 ) -> List<Job> {
+  proved require line_index < song.lines.size and count.last_beat() < song.sector_count
+  claim every job in result { belongs_to(job, song) }
+
   // A player that restarts at the last beat or later never sees a dot.
   release = first_drawable(song, line_index, last_restart: count.last_beat() - 1)
   drawing = Window { release, deadline: count.first_beat() - notice }
@@ -309,6 +312,8 @@ fn show_window(song: Song, index: Size, notice: SectorCount, head_start: Size) -
 
 // When something that's drawn in this window may be shown, if it's to be hidden until `wanted`.
 fn preview_window(drawing: Window, wanted: Int, head_start: Size) -> Window {
+  proved require -timeline.max_sectors <= min(wanted, drawing.deadline) <= timeline.max_sectors
+
   Window { ..drawing, release: max(drawing.release, min(wanted, drawing.deadline) - head_start) }
 }
 

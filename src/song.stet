@@ -199,8 +199,7 @@ fn Parser.read_line(edit self, bytes: [u8], number: Size) {
 
       @lines.push(Line { number, text: lyrics, kind: :words(syllables, count) })
     }
-    ["caption"] => complain("a caption needs some text")
-    ["caption", _, ..] => {
+    ["caption", ..] => {
       start = phrase?.start else complain("a caption has to come just after its notes")
       kind = Kind.caption(start, @melody.end_sector())
       @lines.push(Line { number, text: caption_text(words[1..]), kind })
@@ -236,13 +235,21 @@ fn parse_dots(words: [Str]) -> DotCount? {
 }
 
 fn set_to_beats(count: PendingCount, tune: Melody, first_note: Note) -> Count {
+  claim if succeeds { result.last_beat() <= first_note.start / samples_per_sector }
+
   var beats = List<Size>()
   for left in reverse 1..count.dots + 1 {
+    invariant beats.size == count.dots + 1 - left and beats.is_sorted()
+    invariant if beats.size > 0 {
+      tune.beats_before(first_note, u8(left)) == beats[beats.size - 1]
+    }
+
     beat = tune.beats_before(first_note, u8(left)) else fail Mistake {
       line_number: count.number,
       message: "the count cannot fit: it would begin before the song does. {count_advice}.",
     }
 
+    proof melody.beats_are_in_order(tune, first_note, u8(left), u8(left + 1))
     beats.push(beat)
   }
 
@@ -258,8 +265,16 @@ fn Parser.add_notes(edit self, words: [Str]) {
 }
 
 fn caption_text(words: [Str]) -> Text {
-  for word in words { require_drawable(word) }
-  text = words.join(" ")
+  claim if succeeds { 1 <= result.size <= max_letters and is_drawable(result) }
+
+  var text = ""
+  for word in words {
+    require_drawable(word)
+    if not text.is_empty() { text.push(' ') }
+    text.add(word)
+  }
+
+  if text.is_empty() { complain("a caption needs some text") }
   require_row_holds(text)
   text
 }
@@ -289,8 +304,11 @@ spec fn are_pieces_of(pieces: [Piece], text: Str) -> Bool {
 fn set_to_notes(words: [Str], notes: [Note]) -> (Text, List<Syllable>) {
   proved require words.size > 0 and melody.are_in_order(notes)
   claim if succeeds {
-    sung = result.1
-    syllables_are_in_order(sung)
+    (shown, sung) = result
+    1 <= shown.size <= max_letters
+      and is_drawable(shown)
+      and (every syllable in sung { syllable.after <= shown.size })
+      and syllables_are_in_order(sung)
       and notes.size > 0
       and sung.size > 0
       and sung[0].start == notes[0].start / samples_per_sector
