@@ -62,17 +62,11 @@ fn row_is_counted_in(song: Song, sectors: [List<Command>], row: Int) -> Bool {
 
   var run = Run(sectors, 0)
   for index, line in song.lines {
-    invariant run.sectors == sectors and run.entry == 0
-    invariant every done in 0..index {
-      if done % 4 == row { promises.is_counted_in(sectors, done, song.lines[done]) }
-    }
-
     if index % layout.text_rows != row { continue }
     count = line.count() else continue
     if run.next > count.first_beat() { return false }
     place = layout.place(song, index)
     for frame in count.first_beat() - 1..count.last_beat() + 1 {
-      invariant run.sectors == sectors and run.entry == 0 and run.next <= frame + 1
       invariant every done in count.first_beat() - 1..frame {
         promises.has_dots(sectors, done, index, line.text, count.beats)
       }

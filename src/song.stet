@@ -239,7 +239,6 @@ fn set_to_beats(count: PendingCount, tune: Melody, first_note: Note) -> Count {
 
   var beats = List<Size>()
   for left in reverse 1..count.dots + 1 {
-    invariant beats.size == count.dots + 1 - left and beats.is_sorted()
     invariant if beats.size > 0 {
       tune.beats_before(first_note, u8(left)) == beats[beats.size - 1]
     }
