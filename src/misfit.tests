@@ -1,6 +1,6 @@
 import ./helpers { Notice, made_up_song }
 
-// The refusal of a song at the largest allowance, which leaves only a rest to advise.
+// The refusal of a song at the largest allowance, which leaves no allowance to advise.
 data Refusal { missed: CannotFit, mistake: Mistake }
 
 fn refusal(rows: [Text], notice: Notice) -> Refusal? {
@@ -13,17 +13,20 @@ fn refusal(rows: [Text], notice: Notice) -> Refusal? {
   none
 }
 
-fn rows_of(seed: u64) -> List<Text> { made_up_song(seed).source.lines().map(row => "{row}") }
-
-// The nearest `mark` or `words` above the line that's named. This reads the file, and knows no
-// times.
-fn landmark(rows: [Text], mistake: Mistake) -> Size? {
-  rows[..mistake.line_number - 1].find_last_where(
-    row => row.starts_with("mark ") or row.starts_with("words ")
-  )
+// Tries a song that has only words, and then one with cues.
+fn rows_of(seed: u64) -> List<Text> {
+  made_up_song(seed, each(false, true)).source.lines().map(row => "{row}")
 }
 
-test "the rest is to go after the last mark since the line before, if there is one" (
+fn is_line(row: Str) -> Bool { row.starts_with("words ") or row.starts_with("caption ") }
+
+// The nearest `mark`, `words` or `caption` above the line that's named. This reads the file, and
+// knows no times.
+fn landmark(rows: [Text], mistake: Mistake) -> Size? {
+  rows[..mistake.line_number - 1].find_last_where(row => row.starts_with("mark ") or is_line(row))
+}
+
+test "the advice suits the row that's named, and puts a rest after any mark since the line before" (
   seed: u64,
   notice: Notice,
 ) {
@@ -35,9 +38,14 @@ test "the rest is to go after the last mark since the line before, if there is o
     "before this line"
   }
 
-  expect mistake.message.ends_with(
-    ". No allowance fits the whole song: add a rest {place}, or lower --notice."
-  )
+  advice = match rows[mistake.line_number - 1].cut(' ').0 {
+    "words" => "add a rest {place}, or lower --notice"
+    "count" => "shorten or drop this count, or lower --notice"
+    "caption" => "give this caption more time"
+    else => panic("the wrong row is named")
+  }
+
+  expect mistake.message.ends_with(". No allowance fits the whole song: {advice}.")
 }
 
 test "a long rest gives a line time to be drawn, anywhere that the advice allows it" (
@@ -46,10 +54,11 @@ test "a long rest gives a line time to be drawn, anywhere that the advice allows
 ) {
   rows = rows_of(seed)
   refused = refusal(rows, notice) else return
+  if not rows[refused.mistake.line_number - 1].starts_with("words ") { return }
   notes_at = refused.mistake.line_number - 2
   named_mark = rows.find_where(row => refused.mistake.message.contains("after {row},"))
-  words_before = rows[..notes_at].find_last_where(row => row.starts_with("words "))
-  for at in (named_mark else words_before else 0) + 1..=notes_at {
+  line_before = rows[..notes_at].find_last_where(row => is_line(row))
+  for at in (named_mark else line_before else 0) + 1..=notes_at {
     var rested = copy rows
     rested.insert(at, "notes r:1000")
     job = refusal(rested, notice)?.missed.job else continue
