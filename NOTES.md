@@ -1,7 +1,7 @@
 # Notes
 
 ## Open questions
-- May a `count` stand between a `notes` line and its `words`? It's refused, as any other line there is, since words have to come just after their notes.
+- Should a line linger past a mark? It doesn't, so one that ends right at a mark gains a frame at most. A player that restarts there may never have received the line, and rule 3 outranks `--linger`. To linger on, the line would have to be sent during the mark's run-in, usually for a second time, which would get more songs refused.
 
 ## Rules that must always hold
 1. Every syllable is fully drawn and in view before its highlight begins. Otherwise no disc is made, and I'm told which line cannot fit.
@@ -14,6 +14,8 @@
 8. A disc pieced together from different packs is never played as if it were whole, wherever the join falls in what's read.
 9. A disc just as `pack` wrote it is never refused, from its start or from any mark.
 10. Each dot of a count goes out in the very sector in which its beat starts, as a note there would.
+11. Lingering changes no sound, and no syllable's or dot's time.
+12. Without `--linger`, or with 0s, a song packs to the same bytes as before there was that option, or gets the same refusal.
 
 ## Other rules
 - A song's time is the disc's time. No silence is added at the start, and one second is added at the end.
@@ -23,19 +25,22 @@
 - A song file's lines end with LF or CR LF. One with a CR in the middle of a line is refused.
 - A hyphen that splits nothing, such as a dash between words, is shown as it's written, and lights up with the syllable before it. A line can't begin with one.
 - `_` is a hold only if it stands alone between spaces or hyphens. Otherwise it's drawn, so punctuation goes before a hold, as in `star, _`.
-- A line can't be drawn until the line four before it is finished, nor before the run-in of the last mark above it.
+- A line can't be drawn until the line four before it is finished and has lingered, nor before the run-in of the last mark above it.
 - A drawn line stays hidden until it's at most two lines and six seconds away, unless `--notice` asks for more. That never gets a song refused. If the song can't afford it, all of its lines and counts may be shown sooner, by the least time that makes it fit. Its captions never are.
-- A line is hidden as its last note ends, or within half a second if the side channel is busy, and always by the next mark.
+- A line is hidden once its last note has ended and it has lingered, or within half a second if the side channel is busy, and always by the next mark. If the disc ends while it lingers, it stays in view.
+- A line of words lingers for `--linger`, in its place and in the colors that it ended with. Captions and dots don't linger.
+- A line that lingers as far as a mark is hidden in the mark's own sector. In a song that needs a head start, for that or any other reason, it may go one sector sooner, as a line that ends at the mark does.
 - The sweep across a held syllable never gets a song refused. If the song can't afford a smooth one, all of its sweeps use only leftover room, and may jump or be left out.
-- `--notice` is rounded up to whole sectors.
+- `--notice` and `--linger` are rounded up to whole sectors.
 - A caption is in view within 2 seconds of its notes' start and at least 1 second before their end, whatever `--notice` says, and never before they start. Rests count as its notes.
-- Otherwise a caption is a line that starts and ends with its notes, in every rule here. One that's too wide is refused in the same words as a line.
+- Otherwise a caption is a line that starts and ends with its notes, in every rule here but lingering. One that's too wide is refused in the same words as a line.
+- A `count` between a `notes` line and its `words` is refused, as any other line there is.
 - A count's dots stand for the beats before its line's first sounded note, counted back through any changes of tempo. It passes over captions to reach the next words.
 - A count's dots appear together, with the usual notice before their first beat. They stay hidden until 2 seconds before it, unless the notice is longer. They may appear before their line does.
-- Dots can't be drawn until the line four before theirs is finished, nor before the run-in of any mark that's in an earlier sector than their last beat.
+- Dots can't be drawn until the line four before theirs is finished and has lingered, nor before the run-in of any mark that's in an earlier sector than their last beat.
 - A dot costs two tile commands and a color command to put it out, and showing a count's dots costs one more.
 - A count that would begin before the song is refused as the file is read, like a line that's too wide.
-- Only the first line, caption or count that cannot fit is named, going by when each is due, along with the smallest allowance that fits the whole song, if there is one.
+- Only the first line, caption or count that cannot fit is named, going by when each is due, along with the smallest allowance that fits the whole song with the same `--linger`, if there is one. If the song would fit at the allowance asked for with no lingering, the message ends by saying so.
 - If no allowance fits, the advice for a count is to shorten or drop it, and for a caption to give it more time. For words, it's to add a rest. That's to go after the last mark between the named line and the words or caption before it (or the song's start), or with no mark there, before the line.
 - `--show-hidden` shows memory that a viewer never sees, so rule 3 doesn't cover it.
 - Damage is whatever a CRC-32 or an impossible value gives away. `play` stops at it and records nothing, but doesn't read or check sectors before its run-in. `info` checks them all.
