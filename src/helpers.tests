@@ -2,6 +2,7 @@
 import random
 import ./contents { Mark }
 import ./font
+import ./planner { Linger }
 import ./screen { Ink, Screen, Tile }
 import ./song { Count, Line, Syllable }
 import ./timeline { SectorCount }
@@ -17,6 +18,22 @@ pub fn Notice.sectors(self) -> SectorCount {
     :short(count) => count
     :long(count) => count
   }
+}
+
+// A time to linger, in sectors. Most songs can afford a short one, and a long one outlasts the
+// run-out, and may outlast a mark's run-in.
+pub type Lingering = short(ShortLinger) | long(LongLinger)
+pub type ShortLinger = Int where 1 <= it <= 50
+pub type LongLinger = Int where 51 <= it <= 500
+
+// Tries no lingering, and then this much.
+pub fn Lingering.sectors(self) -> Linger {
+  asked: Linger = match self {
+    :short(count) => count
+    :long(count) => count
+  }
+
+  each(0, asked)
 }
 
 // A song file, with the lines and marks that it means. They're worked out without the parser.

@@ -37,11 +37,14 @@ const count_preview_time = 2 * sectors_per_second
 const caption_delay = 2 * sectors_per_second
 pub const caption_time = sectors_per_second
 
-// A finished line is gone within this time, even if nothing needs its row.
+// A line that has lingered is gone within this time, even if nothing needs its row.
 const hide_time = sectors_per_second / 2
 
-// `notice` is how many sectors before its first highlight a line has to be in view.
-pub data Settings { allowance: Allowance, notice: SectorCount }
+pub type Linger = Int where 0 <= it <= 10 * sectors_per_second
+
+// `notice` is how many sectors before its first highlight a line has to be in view, and `linger` is
+// how many a line of words stays in view once it's finished.
+pub data Settings { allowance: Allowance, notice: SectorCount, linger: Linger = 0 }
 
 // `put_out` names its dot by counting from the left, and from 1.
 pub type Task =
@@ -78,7 +81,7 @@ pub fn plan(song: Song, settings: Settings) -> Channel {
   claim if fails { is_impossible(song, settings) }
 
   plain = draft_with_least_head_start(song, settings)
-  jobs = jobs_by_deadline(song, settings.notice, plain.head_start)
+  jobs = jobs_by_deadline(song, settings, plain.head_start)
 
   // The sweep is decoration. It's smooth if it gets its room first, but a song that can't afford
   // that gives it only what's left over.
@@ -97,7 +100,7 @@ pub fn plan(song: Song, settings: Settings) -> Channel {
 
 // Whether no order would send every job's commands inside its window, however soon lines are shown.
 spec fn is_impossible(song: Song, settings: Settings) -> Bool {
-  jobs = jobs_by_deadline(song, settings.notice, head_start: song.sector_count)
+  jobs = jobs_by_deadline(song, settings, head_start: song.sector_count)
   no_order_fits(song, jobs, settings.allowance)
 }
 
@@ -134,11 +137,11 @@ fn draft(song: Song, settings: Settings, head_start: Size) -> Draft {
   }
 
   claim if fails {
-    no_order_fits(song, jobs_by_deadline(song, settings.notice, head_start), settings.allowance)
+    no_order_fits(song, jobs_by_deadline(song, settings, head_start), settings.allowance)
   }
 
   var channel = Channel(settings.allowance, song.sector_count)
-  send_jobs(edit channel, song, jobs_by_deadline(song, settings.notice, head_start))
+  send_jobs(edit channel, song, jobs_by_deadline(song, settings, head_start))
   Draft { head_start, channel }
 }
 
@@ -207,24 +210,29 @@ fn send_sweep(edit channel: Channel, line: Line, place: Place) {
 
 fn exactly(sector: Size) -> Window { Window { release: sector, deadline: sector } }
 
-fn jobs_by_deadline(song: Song, notice: SectorCount, head_start: Size) -> List<Job> {
+fn jobs_by_deadline(song: Song, settings: Settings, head_start: Size) -> List<Job> {
   claim every job in result { belongs_to(job, song) }
 
   var jobs = List<Job>()
   for line_index, line in song.lines {
+    row_free = song.lines.get(line_index - text_rows)
+        .map(occupant => first_hideable(song, occupant, settings.linger))
+      else 0
     if line.count() is some(count) {
-      jobs.extend(count_jobs(song, line_index, count, notice, head_start))
+      jobs.extend(count_jobs(song, line_index, count, row_free, settings.notice, head_start))
     }
 
-    drawing = draw_window(song, line_index, notice)
-    showing = show_window(song, line_index, notice, head_start)
+    drawing = draw_window(song, line, row_free, settings.notice)
+    showing = show_window(song, line_index, drawing, head_start)
     jobs.push(Job { line_index, task: :draw, window: drawing })
     jobs.push(Job { line_index, task: :show(first_ink(line)), window: showing })
     for syllable in line.syllables() {
       jobs.push(Job { line_index, task: :highlight(syllable), window: exactly(syllable.start) })
     }
 
-    jobs.push(Job { line_index, task: :hide, window: hide_window(song, line_index, notice) })
+    if hide_window(song, line_index, settings) is some(hiding) {
+      jobs.push(Job { line_index, task: :hide, window: hiding })
+    }
   }
 
   jobs.sort_by_int(job => job.window.deadline)  // Ties have to stay in the order above.
@@ -235,6 +243,7 @@ fn count_jobs(
   song: Song,
   line_index: Size,
   count: Count,
+  row_free: Size,
   notice: SectorCount,
   head_start: Size,
 ) -> List<Job> {
@@ -242,7 +251,7 @@ fn count_jobs(
   claim every job in result { belongs_to(job, song) }
 
   // A player that restarts at the last beat or later never sees a dot.
-  release = first_drawable(song, line_index, last_restart: count.last_beat() - 1)
+  release = first_drawable(song, row_free, last_restart: count.last_beat() - 1)
   drawing = Window { release, deadline: count.first_beat() - notice }
   showing = preview_window(drawing, count.first_beat() - count_preview_time, head_start)
   dots = count.beats.size
@@ -258,24 +267,16 @@ fn count_jobs(
   jobs
 }
 
-fn draw_window(song: Song, index: Size, notice: SectorCount) -> Window {
-  require index < song.lines.size
-
-  line = song.lines[index]
-  release = first_drawable(song, index, last_restart: line.start())
+fn draw_window(song: Song, line: Line, row_free: Size, notice: SectorCount) -> Window {
+  release = first_drawable(song, row_free, last_restart: line.start())
   Window { release, deadline: due(line, notice) }
 }
 
 // The first sector in which a line, or its dots, may be drawn. A player that restarts at any mark
 // up to sector `last_restart` has to receive all of it.
-fn first_drawable(song: Song, index: Size, last_restart: Int) -> Size {
-  var release = 0
-  if song.lines.get(index - text_rows) is some(occupant) { release = finish(occupant) }
-  if song.marks.get(marks_up_to(song, last_restart) - 1) is some(mark) {
-    release = max(release, mark.entry())
-  }
-
-  release
+fn first_drawable(song: Song, row_free: Size, last_restart: Int) -> Size {
+  mark = song.marks.get(marks_up_to(song, last_restart) - 1) else return row_free
+  max(row_free, mark.entry())
 }
 
 // The sector by which a line has to be in view.
@@ -293,11 +294,10 @@ fn first_ink(line: Line) -> Ink {
   }
 }
 
-fn show_window(song: Song, index: Size, notice: SectorCount, head_start: Size) -> Window {
+fn show_window(song: Song, index: Size, drawing: Window, head_start: Size) -> Window {
   require index < song.lines.size
 
   line = song.lines[index]
-  drawing = draw_window(song, index, notice)
   if line.kind is :caption(start, _) {
     return Window { ..drawing, release: max(drawing.release, start) }
   }
@@ -317,31 +317,46 @@ fn preview_window(drawing: Window, wanted: Int, head_start: Size) -> Window {
   Window { ..drawing, release: max(drawing.release, min(wanted, drawing.deadline) - head_start) }
 }
 
-fn hide_window(song: Song, index: Size, notice: SectorCount) -> Window {
+// Returns none if the disc ends while the line lingers.
+fn hide_window(song: Song, index: Size, settings: Settings) -> Window? {
   require index < song.lines.size
 
   line = song.lines[index]
-  release = finish(line)
-  var deadline = release + hide_time
+  release = first_hideable(song, line, settings.linger)
+  if release >= song.sector_count { return none }
+
+  var deadline = min(release + hide_time, song.sector_count - 1)
   if song.lines.get(index + text_rows) is some(successor) {
-    // If the row's next line is due before this one is finished, it's that line that cannot fit.
-    deadline = min(deadline, max(due(successor, notice), release))
+    // If the row's next line is due before this one has lingered, it's that line that cannot fit.
+    deadline = min(deadline, max(due(successor, settings.notice), release))
   }
 
-  // A player that restarts at the next mark may never have received the line.
-  if song.marks.get(marks_up_to(song, line.start())) is some(mark) {
-    deadline = min(deadline, mark.start)
-  }
-
+  if next_mark(song, line) is some(restart) { deadline = min(deadline, restart) }
   Window { release, deadline }
+}
+
+// The first sector in which a line may be hidden, and its row drawn in again.
+fn first_hideable(song: Song, line: Line, linger: Linger) -> Size {
+  if line.kind is :caption(_, _) { return finish(line) }
+
+  lingered = finish(line) + linger
+  restart = next_mark(song, line) else return lingered
+  min(lingered, restart)
+}
+
+// The sector of the first mark after a line. The line has to be gone by then, lingering or not,
+// because a player that restarts there may never have received it.
+fn next_mark(song: Song, line: Line) -> Size? {
+  song.marks.get(marks_up_to(song, line.start()))?.start
 }
 
 fn marks_up_to(song: Song, sector: Int) -> Size {
   song.marks.partition_point(mark => mark.start <= sector)
 }
 
-// The first sector in which a line may be hidden. That's its own last one, if no highlight starts
-// there, because the sector after may have room only for the next line's first highlight.
+// The first sector in which a line that doesn't linger may be hidden. That's its own last one, if
+// no highlight starts there, because the sector after may have room only for the next line's first
+// highlight.
 fn finish(line: Line) -> Size {
   last = line.syllables().last() else return max(line.end() - 1, line.start())
   max(last.end - 1, last.start + 1)

@@ -1,4 +1,4 @@
-import ./helpers { Notice, Reading, made_up_song, read_screen }
+import ./helpers { Lingering, Notice, Reading, made_up_song, read_screen }
 import ./screen { Screen }
 
 // Tries a song that has only words, and then one with cues.
@@ -25,14 +25,18 @@ test "a singer sees whole lines in time, and each syllable lights up on its note
   seed: u64,
   allowance: Allowance,
   asked: Notice,
+  lingering: Lingering,
 ) {
   tune = any_song(seed)
-  notice = asked.sectors()
-  views = watch(plan(tune, Settings { allowance, notice }) catch _ { return })
+  (notice, linger) = (asked.sectors(), lingering.sectors())
+  views = watch(plan(tune, Settings { allowance, notice, linger }) catch _ { return })
   for index, line in tune.lines {
-    for now in due_by_the_rules(line, notice)..finish_by_the_rules(line) {
+    finished = finish_by_the_rules(line)
+    lingered = lingered_by_the_rules(tune, line, linger)
+    for now in due_by_the_rules(line, notice)..min(lingered, views.size) {
       reading = views[now][index % 4]
       expect reading.text == line.text
+      if now >= finished { expect reading.inks == views[finished - 1][index % 4].inks }
       if line.kind is :caption(_, _) { expect reading.inks.all(ink => ink == :sung) }
       for syllable in line.syllables() {
         inks = reading.inks[2 * syllable.first..2 * syllable.after]
@@ -43,12 +47,12 @@ test "a singer sees whole lines in time, and each syllable lights up on its note
   }
 
   // Nothing else is ever in view.
-  head_start = least_head_start(tune, allowance, notice)
+  head_start = least_head_start(tune, allowance, notice, linger)
   for row in 0..4 {
     var allowed = List.filled(views.size, List<Text>())
     for index in row..tune.lines.size by 4 {
-      (from, until) = longest_stay(tune, index, notice, head_start)
-      for now in max(from, 0)..until { allowed[now].push(tune.lines[index].text) }
+      (from, until) = longest_stay(tune, index, notice, linger, head_start)
+      for now in max(from, 0)..min(until, views.size) { allowed[now].push(tune.lines[index].text) }
     }
 
     for now, view in views {
@@ -61,11 +65,12 @@ test "a singer sees all of a count's dots in time, one fewer on each beat, and n
   seed: u64,
   allowance: Allowance,
   asked: Notice,
+  lingering: Lingering,
 ) {
   tune = any_song(seed)
-  notice = asked.sectors()
-  views = watch(plan(tune, Settings { allowance, notice }) catch _ { return })
-  head_start = least_head_start(tune, allowance, notice)
+  (notice, linger) = (asked.sectors(), lingering.sectors())
+  views = watch(plan(tune, Settings { allowance, notice, linger }) catch _ { return })
+  head_start = least_head_start(tune, allowance, notice, linger)
   for row in 0..4 {
     var expected = List.filled(views.size, List<Int>())
     for index in row..tune.lines.size by 4 {
@@ -73,7 +78,8 @@ test "a singer sees all of a count's dots in time, one fewer on each beat, and n
       beats = line.count()?.beats else continue
       due = beats[0] - notice
       soonest = max(min(beats[0] - 100, due) - head_start, 0)
-      free = tune.lines.get(index - 4).map(earlier => finish_by_the_rules(earlier)) else 0
+      free = tune.lines.get(index - 4).map(earlier => lingered_by_the_rules(tune, earlier, linger))
+        else 0
       var shown = max(soonest, free)
       while shown < due and views[shown][row].dots.is_empty() { shown += 1 }
       for now in shown..line.start() {
@@ -87,11 +93,11 @@ test "a singer sees all of a count's dots in time, one fewer on each beat, and n
 }
 
 // The first sector in which a line may be in view, and the one by which it has to be gone.
-fn longest_stay(tune: Song, index: Size, notice: Int, head_start: Int) -> (Int, Int) {
+fn longest_stay(tune: Song, index: Size, notice: Int, linger: Int, head_start: Int) -> (Int, Int) {
   line = tune.lines[index]
   near = max(line.start() - 300, tune.lines.get(index - 2)?.start() else 0)
   soonest = min(near, line.start() - notice) - head_start
-  gone = finish_by_the_rules(line) + 25
+  gone = lingered_by_the_rules(tune, line, linger) + 25
   next_mark = tune.marks.first_where(mark => mark.start > line.start())
   (
     if line.kind is :caption(start, _) { start } else { soonest },
@@ -111,24 +117,35 @@ fn finish_by_the_rules(line: Line) -> Int {
   line.syllables().map(sung => max(sung.end - 1, sung.start + 1)).max() else panic("an empty line")
 }
 
+// Only words linger, and never past a mark. The answer may be past the end of the disc.
+fn lingered_by_the_rules(tune: Song, line: Line, linger: Int) -> Int {
+  var lingered = finish_by_the_rules(line)
+  if line.kind is :words(_, _) { lingered += linger }
+  for mark in tune.marks {
+    if mark.start > line.start() { lingered = min(lingered, mark.start) }
+  }
+
+  lingered
+}
+
 // The jobs that NOTES.md asks for, in order of deadline. This uses none of the planner's functions
 // or constants, so that a window that's too narrow there isn't too narrow here. A line may be shown
 // `head_start` sectors before it's near.
-fn jobs_by_the_rules(tune: Song, notice: Int, head_start: Int) -> List<Job> {
+fn jobs_by_the_rules(tune: Song, notice: Int, linger: Int, head_start: Int) -> List<Job> {
   starts = tune.lines.map(line => {
     if line.kind is :caption(start, _) { start } else { line.syllables()[0].start }
   })
 
   dues = tune.lines.map(line => due_by_the_rules(line, notice))
-  finishes = tune.lines.map(line => finish_by_the_rules(line))
+  leaves = tune.lines.map(line => lingered_by_the_rules(tune, line, linger))
   var jobs = List<Job>()
   for line_index, line in tune.lines {
-    (start, in_view, finished) = (starts[line_index], dues[line_index], finishes[line_index])
-    var drawable = 0, near = start - 300, gone = finished + 25
+    (start, in_view, lingered) = (starts[line_index], dues[line_index], leaves[line_index])
+    var drawable = 0, near = start - 300, gone = min(lingered + 25, tune.sector_count - 1)
     for other in 0..tune.lines.size {
-      if other <= line_index - 4 { drawable = max(drawable, finishes[other]) }
+      if other == line_index - 4 { drawable = leaves[other] }
       if other <= line_index - 2 { near = max(near, starts[other]) }
-      if other == line_index + 4 { gone = min(gone, max(dues[other], finished)) }
+      if other == line_index + 4 { gone = min(gone, max(dues[other], lingered)) }
     }
 
     var tasks = count_by_the_rules(tune, line, drawable, notice, head_start)
@@ -145,7 +162,7 @@ fn jobs_by_the_rules(tune: Song, notice: Int, head_start: Int) -> List<Job> {
     }
 
     for sung in line.syllables() { tasks.push((:highlight(sung), sung.start, sung.start)) }
-    tasks.push((:hide, finished, gone))
+    if lingered < tune.sector_count { tasks.push((:hide, lingered, gone)) }
     for (task, release, deadline) in tasks {
       jobs.push(Job { line_index, task, window: Window { release, deadline } })
     }
@@ -178,11 +195,13 @@ fn count_by_the_rules(
 test "each job may use every sector that the rules allow it, and no other" (
   seed: u64,
   asked: Notice,
+  lingering: Lingering,
   head_start: u8,
 ) {
   tune = any_song(seed)
-  expect jobs_by_deadline(tune, asked.sectors(), head_start)
-    == jobs_by_the_rules(tune, asked.sectors(), head_start)
+  (notice, linger) = (asked.sectors(), lingering.sectors())
+  expect jobs_by_deadline(tune, Settings { allowance: 1, notice, linger }, head_start)
+    == jobs_by_the_rules(tune, notice, linger, head_start)
 }
 
 // By Hall's theorem, jobs fit in some order unless a stretch of sectors wholly contains the windows
@@ -200,9 +219,9 @@ fn fit_in_some_order(tune: Song, jobs: [Job], allowance: Int) -> Bool {
   }))
 }
 
-fn least_head_start(tune: Song, allowance: Int, notice: Int) -> Int {
+fn least_head_start(tune: Song, allowance: Int, notice: Int, linger: Int) -> Int {
   for head_start in 0..=tune.sector_count {
-    jobs = jobs_by_the_rules(tune, notice, head_start)
+    jobs = jobs_by_the_rules(tune, notice, linger, head_start)
     if fit_in_some_order(tune, jobs, allowance) { return head_start }
   }
 
@@ -213,11 +232,12 @@ test "a song is refused only if no order fits, and at the first job that's too m
   seed: u64,
   allowance: Allowance,
   asked: Notice,
+  lingering: Lingering,
 ) {
   tune = any_song(seed)
-  notice = asked.sectors()
-  jobs = jobs_by_the_rules(tune, notice, head_start: tune.sector_count)
-  _ = plan(tune, Settings { allowance, notice }) catch missed {
+  (notice, linger) = (asked.sectors(), lingering.sectors())
+  jobs = jobs_by_the_rules(tune, notice, linger, head_start: tune.sector_count)
+  _ = plan(tune, Settings { allowance, notice, linger }) catch missed {
     at = jobs.find(missed.job) else panic("the job isn't one of the song's")
     expect fit_in_some_order(tune, jobs[..at], allowance)
     expect not fit_in_some_order(tune, jobs[..at + 1], allowance)
@@ -256,9 +276,9 @@ test "any Song is planned or refused, and never makes the planner panic" (
 }
 
 // Plans a song that has a beat for each sector, and returns the line that cannot fit.
-fn misfit(source: Str, allowance: Allowance, notice: SectorCount = 1) -> Text? {
+fn misfit(source: Str, allowance: Allowance, notice: SectorCount = 1, linger: Linger = 0) -> Text? {
   tune = song.parse("tempo 3000\n{source}")
-  _ = plan(tune, Settings { allowance, notice }) catch e {
+  _ = plan(tune, Settings { allowance, notice, linger }) catch e {
     return tune.lines[e.job.line_index].text
   }
 
@@ -327,10 +347,11 @@ test "from any mark to the end, a viewer reads what they would have read anyway"
   seed: u64,
   allowance: Allowance,
   asked: Notice,
+  lingering: Lingering,
 ) {
   tune = any_song(seed)
-  notice = asked.sectors()
-  channel = plan(tune, Settings { allowance, notice }) catch _ { return }
+  (notice, linger) = (asked.sectors(), lingering.sectors())
+  channel = plan(tune, Settings { allowance, notice, linger }) catch _ { return }
   straight = watch(channel)
   for mark in tune.marks { expect watch(channel, mark.start) == straight[mark.start..] }
 }
@@ -471,4 +492,43 @@ test "the line whose row a caption takes needn't be hidden until the caption is 
   // Sector 109 is full, and that's the only one that "a" would have if the caption needed notice.
   lines = "notes C4\nwords a\n".repeat(4)
   expect misfit("notes r:108\n{lines}notes r:200\ncaption Solo", 1, notice: 25) is none
+}
+
+// The last frame that has the first line of a song with a beat for each sector.
+fn last_seen(source: Str, allowance: Allowance, linger: Linger) -> Size? {
+  tune = song.parse("tempo 3000\n{source}")
+  views = watch(plan(tune, Settings { allowance, notice: 1, linger }))
+  views.find_last_where(view => view[0].text == tune.lines[0].text)
+}
+
+test "a line lingers for just as long as it's asked to, or until the disc ends" {
+  // The disc's last sector is 159.
+  (linger, last) = each((0, 108), (1, 109), (30, 138), (50, 158), (51, 159), (500, 159))
+  expect last_seen("notes r:100 C4:10\nwords a", 1, linger) == last
+}
+
+test "a line that has lingered waits for a sector with room" {
+  expect last_seen("notes r:100 C4:10\nwords a\nnotes r:9 C4 C4\nwords b-b", 1, linger: 10) == 120
+}
+
+test "a line lingers no further than the next mark" {
+  (linger, last) = each((10, 518), (11, 519), (12, 519), (500, 519))
+  expect last_seen("notes r:100 C4:410\nwords a\nnotes r:10\nmark m", 1, linger) == last
+}
+
+test "a caption doesn't linger" {
+  expect last_seen("notes r:99\nnotes r:60\ncaption Solo", 1, linger: 30) == 157
+}
+
+test "what takes a row next, and its dots, are drawn from the very sector in which it's free" {
+  // The first line is finished in sector 108. The fifth is due in 199, or its dot is.
+  fifth = each(
+    "notes r:60 C4\nwords e",
+    "notes r:9\nnotes r:100\ncaption e",
+    "count 1\nnotes r:61 C4\nwords e",
+  )
+
+  four = ["a", "b", "c", "d"].map(word => "notes C4:10\nwords {word}\n").join("")
+  expect misfit("notes r:99\n{four}notes r\n{fifth}", 8, linger: 91) is none
+  expect misfit("notes r:99\n{four}notes r\n{fifth}", 8, linger: 92) == "e"
 }
