@@ -215,9 +215,11 @@ fn jobs_by_deadline(song: Song, settings: Settings, head_start: Size) -> List<Jo
 
   var jobs = List<Job>()
   for line_index, line in song.lines {
-    row_free = song.lines.get(line_index - text_rows)
-        .map(occupant => first_hideable(song, occupant, settings.linger))
-      else 0
+    row_free = match song.lines.get(line_index - text_rows) {
+      some(occupant) => first_hideable(song, occupant, settings.linger, head_start)
+      none => 0
+    }
+
     if line.count() is some(count) {
       jobs.extend(count_jobs(song, line_index, count, row_free, settings.notice, head_start))
     }
@@ -230,7 +232,7 @@ fn jobs_by_deadline(song: Song, settings: Settings, head_start: Size) -> List<Jo
       jobs.push(Job { line_index, task: :highlight(syllable), window: exactly(syllable.start) })
     }
 
-    if hide_window(song, line_index, settings) is some(hiding) {
+    if hide_window(song, line_index, settings, head_start) is some(hiding) {
       jobs.push(Job { line_index, task: :hide, window: hiding })
     }
   }
@@ -318,11 +320,11 @@ fn preview_window(drawing: Window, wanted: Int, head_start: Size) -> Window {
 }
 
 // Returns none if the disc ends while the line lingers.
-fn hide_window(song: Song, index: Size, settings: Settings) -> Window? {
+fn hide_window(song: Song, index: Size, settings: Settings, head_start: Size) -> Window? {
   require index < song.lines.size
 
   line = song.lines[index]
-  release = first_hideable(song, line, settings.linger)
+  release = first_hideable(song, line, settings.linger, head_start)
   if release >= song.sector_count { return none }
 
   var deadline = min(release + hide_time, song.sector_count - 1)
@@ -336,12 +338,16 @@ fn hide_window(song: Song, index: Size, settings: Settings) -> Window? {
 }
 
 // The first sector in which a line may be hidden, and its row drawn in again.
-fn first_hideable(song: Song, line: Line, linger: Linger) -> Size {
+fn first_hideable(song: Song, line: Line, linger: Linger, head_start: Size) -> Size {
   if line.kind is :caption(_, _) { return finish(line) }
 
   lingered = finish(line) + linger
   restart = next_mark(song, line) else return lingered
-  min(lingered, restart)
+
+  // The mark's own sector may have room only for the next line's first highlight. So with a head
+  // start, the line may go in the sector before, as one that ends at the mark does.
+  latest = if head_start == 0 { restart } else { max(restart - 1, finish(line)) }
+  min(lingered, latest)
 }
 
 // The sector of the first mark after a line. The line has to be gone by then, lingering or not,

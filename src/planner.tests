@@ -30,9 +30,10 @@ test "a singer sees whole lines in time, and each syllable lights up on its note
   tune = any_song(seed)
   (notice, linger) = (asked.sectors(), lingering.sectors())
   views = watch(plan(tune, Settings { allowance, notice, linger }) catch _ { return })
+  head_start = least_head_start(tune, allowance, notice, linger)
   for index, line in tune.lines {
     finished = finish_by_the_rules(line)
-    lingered = lingered_by_the_rules(tune, line, linger)
+    lingered = lingered_by_the_rules(tune, line, linger, head_start)
     for now in due_by_the_rules(line, notice)..min(lingered, views.size) {
       reading = views[now][index % 4]
       expect reading.text == line.text
@@ -47,7 +48,6 @@ test "a singer sees whole lines in time, and each syllable lights up on its note
   }
 
   // Nothing else is ever in view.
-  head_start = least_head_start(tune, allowance, notice, linger)
   for row in 0..4 {
     var allowed = List.filled(views.size, List<Text>())
     for index in row..tune.lines.size by 4 {
@@ -78,7 +78,8 @@ test "a singer sees all of a count's dots in time, one fewer on each beat, and n
       beats = line.count()?.beats else continue
       due = beats[0] - notice
       soonest = max(min(beats[0] - 100, due) - head_start, 0)
-      free = tune.lines.get(index - 4).map(earlier => lingered_by_the_rules(tune, earlier, linger))
+      free = tune.lines.get(index - 4)
+          .map(earlier => lingered_by_the_rules(tune, earlier, linger, head_start))
         else 0
       var shown = max(soonest, free)
       while shown < due and views[shown][row].dots.is_empty() { shown += 1 }
@@ -97,7 +98,7 @@ fn longest_stay(tune: Song, index: Size, notice: Int, linger: Int, head_start: I
   line = tune.lines[index]
   near = max(line.start() - 300, tune.lines.get(index - 2)?.start() else 0)
   soonest = min(near, line.start() - notice) - head_start
-  gone = lingered_by_the_rules(tune, line, linger) + 25
+  gone = lingered_by_the_rules(tune, line, linger, head_start) + 25
   next_mark = tune.marks.first_where(mark => mark.start > line.start())
   (
     if line.kind is :caption(start, _) { start } else { soonest },
@@ -118,11 +119,13 @@ fn finish_by_the_rules(line: Line) -> Int {
 }
 
 // Only words linger, and never past a mark. The answer may be past the end of the disc.
-fn lingered_by_the_rules(tune: Song, line: Line, linger: Int) -> Int {
-  var lingered = finish_by_the_rules(line)
-  if line.kind is :words(_, _) { lingered += linger }
+fn lingered_by_the_rules(tune: Song, line: Line, linger: Int, head_start: Int) -> Int {
+  finished = finish_by_the_rules(line)
+  var lingered = if line.kind is :words(_, _) { finished + linger } else { finished }
   for mark in tune.marks {
-    if mark.start > line.start() { lingered = min(lingered, mark.start) }
+    if line.start() < mark.start <= lingered {
+      lingered = if head_start > 0 and mark.start > finished { mark.start - 1 } else { mark.start }
+    }
   }
 
   lingered
@@ -137,7 +140,7 @@ fn jobs_by_the_rules(tune: Song, notice: Int, linger: Int, head_start: Int) -> L
   })
 
   dues = tune.lines.map(line => due_by_the_rules(line, notice))
-  leaves = tune.lines.map(line => lingered_by_the_rules(tune, line, linger))
+  leaves = tune.lines.map(line => lingered_by_the_rules(tune, line, linger, head_start))
   var jobs = List<Job>()
   for line_index, line in tune.lines {
     (start, in_view, lingered) = (starts[line_index], dues[line_index], leaves[line_index])
@@ -514,6 +517,12 @@ test "a line that has lingered waits for a sector with room" {
 test "a line lingers no further than the next mark" {
   (linger, last) = each((10, 518), (11, 519), (12, 519), (500, 519))
   expect last_seen("notes r:100 C4:410\nwords a\nnotes r:10\nmark m", 1, linger) == last
+}
+
+test "a line goes a sector before its mark, if a highlight fills the mark's own" {
+  (allowance, last) = each((2, 519), (1, 518))
+  source = "notes r:100 C4:410\nwords a\nnotes r:10\nmark m\nnotes C4\nwords b"
+  expect last_seen(source, allowance, linger: each(11, 500)) == last
 }
 
 test "a caption doesn't linger" {
