@@ -24,6 +24,7 @@ type Action =
 data Pack {
   allowance: sector.Allowance = 2,  // how many commands a sector has room for
   notice: Notice = 500ms,           // how long a line has to be in view before it's sung
+  linger: Linger = 0s,              // how long a sung line stays in view, until a mark at most
 }
 
 data Play {
@@ -38,6 +39,7 @@ data Info {
 }
 
 type Notice = Duration where 0s < it <= 80m, "has to be above 0, and at most 80m"
+type Linger = Duration where 0s <= it <= 10s, "has to be from 0s to 10s"
 
 Action is cli.Cli
 Pack is cli.Cli
@@ -89,7 +91,8 @@ fn pack(source: cli.File, target: cli.File, options: Pack) {
   tune = song.parse(io.read(source.path()))
   settings = planner.Settings {
     allowance: options.allowance,
-    notice: options.notice.round_up(timeline.sector_time) / timeline.sector_time,
+    notice: whole_sectors(options.notice),
+    linger: whole_sectors(options.linger),
   }
 
   channel = planner.plan(tune, settings) catch missed {
@@ -97,6 +100,10 @@ fn pack(source: cli.File, target: cli.File, options: Pack) {
   }
 
   io.save_with(target.path(), add => disc.write(tune, channel, add))
+}
+
+fn whole_sectors(time: Duration) -> Int {
+  time.round_up(timeline.sector_time) / timeline.sector_time
 }
 
 fn play(source: cli.File, options: Play) {

@@ -187,6 +187,60 @@ test "a count may begin before the run-in of a mark that's on its last beat" wit
   })
 }
 
+test "a line lingers, rounded up to whole sectors, and a caption doesn't" with scenarios {
+  with_tool(() => {
+    write_file("a.song", "tempo 600\nnotes r:10 C4\nwords a\nnotes r:15\ncaption b\n")
+    expect run_command("pack a.song a.disc --linger 210ms") == CommandResult {}
+    expect run_command("info a.disc --commands").stdout.lines() == [
+      "0:00.00 tile 41,1 e00038e00000000",
+      "0:00.00 tile 41,2 000000038f061bc",
+      "0:00.02 tile 42,1 7d860f1c0000000",
+      "0:00.02 tile 42,2 00000000f7d861f",
+      "0:00.04 color 41,1 to 42,2 waiting",
+      "0:00.04 tile 41,4 1863bef8e186180",
+      "0:00.06 tile 41,5 00000003cf8e186",
+      "0:00.06 tile 42,4 61870f1c0000000",
+      "0:00.08 tile 42,5 0000000073dc618",
+      "0:01.00 color 41,1 to 42,2 singing",
+      "0:01.02 color 41,1 to 41,2 sung",
+      "0:01.04 color 41,1 to 42,2 sung",
+      "0:01.10 color 41,4 to 42,5 sung",
+      "0:01.30 color 41,1 to 42,2 hidden",
+      "0:02.58 color 41,4 to 42,5 hidden",
+    ]
+  })
+}
+
+test "a line that's lingering when the disc ends is never hidden" with scenarios {
+  with_tool(() => {
+    write_file("a.song", "tempo 600\nnotes r:10 C4\nwords a\n")
+    expect run_command("pack a.song a.disc --linger 10s") == CommandResult {}
+    expect run_command("info a.disc --commands").stdout.lines() == [
+      "0:00.00 tile 41,1 e00038e00000000",
+      "0:00.00 tile 41,2 000000038f061bc",
+      "0:00.02 tile 42,1 7d860f1c0000000",
+      "0:00.02 tile 42,2 00000000f7d861f",
+      "0:00.04 color 41,1 to 42,2 waiting",
+      "0:01.00 color 41,1 to 42,2 singing",
+      "0:01.02 color 41,1 to 41,2 sung",
+      "0:01.04 color 41,1 to 42,2 sung",
+    ]
+  })
+}
+
+test "--linger is in the help, and is from 0s to 10s" with scenarios {
+  with_tool(() => {
+    expect run_command("pack --help").stdout.contains("--linger TIME")
+    for time in ["11s", "10001ms", "-1ms", "1", "soon"] {
+      answer = run_command("pack a.song a.disc --linger {time}")
+      expect answer.exit_code == 2 and answer.stdout == "" and answer.stderr.contains("--linger")
+    }
+
+    expect read_file_bytes("a.disc") is none
+    expect packed(ditty, "--linger 0s") == packed(ditty)
+  })
+}
+
 test "pack's other refusals" with scenarios {
   with_tool(() => {
     write_file("b.song", "notes C4\nwords la la")
