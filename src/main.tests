@@ -228,6 +228,63 @@ test "a line that's lingering when the disc ends is never hidden" with scenarios
   })
 }
 
+// Four lines of a second each, from 0:04. The first one's last sector is at 0:04.98.
+const four_lines = "tempo 60\nnotes r:4\nnotes C4\nwords a\nnotes C4\nwords b\n"
+  + "notes C4\nwords c\nnotes C4\nwords d\n"
+
+test "a line may linger for as long as its row can be spared" with scenarios {
+  with_tool(() => {
+    write_file("a.song", "{four_lines}notes C4\nwords e\n")
+    expect run_command("pack a.song a.disc --linger 2480ms") == CommandResult {}
+    expect run_command("pack a.song a.disc --linger 2500ms --allowance 3") == CommandResult {}
+  })
+}
+
+test "a song that's refused only for lingering is told so" with scenarios {
+  (fifth, linger, message) = each(
+    (
+      "notes C4\nwords e\n",
+      "2500ms",
+      `a.song:12: "e" cannot fit: drawing it takes 4 commands, and there's room for 3 from 0:07.48 `
+        + "to 0:07.50. The song would fit with --allowance 3.",
+    ),
+    (
+      "notes C4\nwords e\n",
+      "3s",
+      `a.song:12: "e" cannot fit: it's sung at 0:08.00 and can't be drawn until 0:07.98, which is `
+        + "too little notice. No allowance fits the whole song: add a rest before this line, or "
+        + "lower --notice.",
+    ),
+    (
+      "count 1\nnotes C4\nwords e\n",
+      "2s",
+      `a.song:11: the count for "e" cannot fit: it begins at 0:07.00 and can't be drawn until `
+        + "0:06.98, which is too little notice. No allowance fits the whole song: shorten or drop "
+        + "this count, or lower --notice.",
+    ),
+    (
+      "notes r:2\ncaption e\n",
+      "10s",
+      `a.song:12: "e" cannot fit: it has to be in view by 0:09.00 and can't be drawn until 0:14.98. `
+        + "No allowance fits the whole song: give this caption more time.",
+    ),
+  )
+  with_tool(() => {
+    write_file("a.song", four_lines + fifth)
+    expect run_command("pack a.song a.disc --linger {linger}")
+      == refused(1, "{message} It would fit without --linger.")
+    expect read_file_bytes("a.disc") is none
+  })
+}
+
+test "lingering isn't blamed if the song would still need a larger allowance" with scenarios {
+  with_tool(() => {
+    answer = run_command("pack a.song a.disc --allowance 1 --linger 1s")
+    expect answer.stderr.ends_with("The song would fit with --allowance 2.\n")
+    expect answer == run_command("pack a.song a.disc --allowance 1")
+  })
+}
+
 test "--linger is in the help, and is from 0s to 10s" with scenarios {
   with_tool(() => {
     expect run_command("pack --help").stdout.contains("--linger TIME")

@@ -19,10 +19,12 @@ pub fn explain(song: Song, settings: Settings, missed: CannotFit) -> Mistake {
     "No allowance fits the whole song: add a rest {place}, or lower --notice"
   }
 
-  Mistake {
-    line_number: count?.number else line.number,
-    message: "{name} cannot fit: {reason(line, missed)}. {advice}.",
+  var message = "{name} cannot fit: {reason(line, missed)}. {advice}."
+  if settings.linger > 0 and fits(song, Settings { ..settings, linger: 0 }) {
+    message.add(" It would fit without --linger.")
   }
+
+  Mistake { line_number: count?.number else line.number, message }
 }
 
 // The line's count, if the task is one of its dots' and not the line's own.
@@ -38,6 +40,8 @@ fn reason(line: Line, missed: CannotFit) -> Text {
   from = time_text(window.release)
   if line.kind is :caption(start, end) and end - start < planner.caption_time {
     "it has to be in view for a second, and its notes last {time_text(end - start)}"
+  } else if line.kind is :caption(_, _) and window.deadline < window.release {
+    "it has to be in view by {time_text(window.deadline)} and can't be drawn until {from}"
   } else if window.deadline < window.release {
     timing = match count_named(line, missed.job.task) {
       some(count) => "it begins at {time_text(count.first_beat())}"
@@ -70,9 +74,13 @@ table action(task: Task) -> Str {
 // The smallest allowance above the one that failed at which the whole song fits.
 fn smallest_allowance(song: Song, failed: Settings) -> Allowance? {
   for allowance in failed.allowance + 1..=sector.max_allowance {
-    _ = planner.plan(song, Settings { ..failed, allowance }) catch CannotFit(_) { continue }
-    return allowance
+    if fits(song, Settings { ..failed, allowance }) { return allowance }
   }
 
   none
+}
+
+fn fits(song: Song, settings: Settings) -> Bool {
+  _ = planner.plan(song, settings) catch CannotFit(_) { return false }
+  true
 }
