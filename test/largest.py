@@ -1,14 +1,14 @@
 #!/usr/bin/env python3
-"""Runs three full 80-minute discs through the built program: two crowded, one nearly empty."""
+"""Runs four full 80-minute discs through the built program: three crowded, one nearly empty."""
 import os
 
 from recordings import read_images, read_sound, run
 
 
-def pack(lines):
+def pack(lines, *options):
     with open("a.song", "w") as song:
         song.write("tempo 3000\n" + "".join(lines))
-    run("pack", "a.song", "a.disc", "--allowance", "8")
+    run("pack", "a.song", "a.disc", "--allowance", "8", *options)
     run("info", "a.disc", "--commands")
 
 
@@ -35,6 +35,13 @@ assert sum(image[0] for image in straight) == 240_000
 run("play", "a.disc", "--from", "m3900", "--video", "b.gif")
 restarted = list(read_images("b.gif"))[1:]
 assert len(restarted) > 94 * 8 and restarted == straight[-len(restarted) :]
+os.remove("a.disc")
+
+# The widest lines, each of which lingers for as long as its row can be spared.
+WIDE = "notes C4:21\nwords {0:040}\n"
+pack(["notes r:214\n"] + [WIDE.format(number) for number in range(11416)], "--linger", "380ms")
+run("play", "a.disc", "--video", "a.gif")
+assert sum(image[0] for image in read_images("a.gif")) == 240_000
 os.remove("a.disc")
 
 # This picture stands still for longer than one GIF image can last.
