@@ -298,6 +298,7 @@ fn first_ink(line: Line) -> Ink {
 
 fn show_window(song: Song, index: Size, drawing: Window, head_start: Size) -> Window {
   require index < song.lines.size
+  proved require drawing.deadline >= -timeline.max_sectors
 
   line = song.lines[index]
   if line.kind is :caption(start, _) {
@@ -339,6 +340,17 @@ fn hide_window(song: Song, index: Size, settings: Settings, head_start: Size) ->
 
 // The first sector in which a line may be hidden, and its row drawn in again.
 fn first_hideable(song: Song, line: Line, linger: Linger, head_start: Size) -> Size {
+  proved require song.lines.has(line)
+
+  // Lingering never cuts a line short, keeps it longer than was asked, or keeps it past a mark.
+  claim finish(line) <= result <= finish(line) + linger
+  claim every mark in song.marks { mark.start <= line.start() or result <= mark.start }
+
+  // Only a mark can keep words from lingering in full.
+  claim if line.kind is :words(_, _) and result < finish(line) + linger {
+    any mark in song.marks { line.start() < mark.start <= finish(line) + linger }
+  }
+
   if line.kind is :caption(_, _) { return finish(line) }
 
   lingered = finish(line) + linger
