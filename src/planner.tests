@@ -159,7 +159,7 @@ fn jobs_by_the_rules(tune: Song, notice: Int, linger: Int, head_start: Int) -> L
 
     tasks.push((:draw, drawable, in_view))
     if line.kind is :caption(_, _) {
-      tasks.push((:show(:sung), start, in_view))
+      tasks.push((:show(:sung), max(drawable, start), in_view))
     } else {
       tasks.push((:show(:waiting), max(drawable, min(near, in_view) - head_start), in_view))
     }
@@ -540,4 +540,12 @@ test "what takes a row next, and its dots, are drawn from the very sector in whi
   four = ["a", "b", "c", "d"].map(word => "notes C4:10\nwords {word}\n").join("")
   expect misfit("notes r:99\n{four}notes r\n{fifth}", 8, linger: 91) is none
   expect misfit("notes r:99\n{four}notes r\n{fifth}", 8, linger: 92) == "e"
+}
+
+test "a caption waits past its start for a line that's lingering in its row" {
+  // The first line is finished in sector 108, and the caption's rests start in 139.
+  four = ["a", "b", "c", "d"].map(word => "notes C4:10\nwords {word}\n").join("")
+  tune = song.parse("tempo 3000\nnotes r:99\n{four}notes r:200\ncaption Solo")
+  views = watch(plan(tune, Settings { allowance: 8, notice: 1, linger: 45 }))
+  expect views[152..156].map(view => view[0].text) == ["a", "", "", "Solo"]
 }
