@@ -60,3 +60,48 @@ NOTES.md allows each of these, but they could hurt a user.
    at tempo 120 and with `r:8` for its rest, and add `notes r:8` / `caption Solo`. With `--linger 4s` it's
    refused with that advice, and so it is with the caption's notes at `r:800`. A rest of two beats before the
    caption's notes makes it fit, and the message doesn't suggest one.
+
+## 2027-01-08, of 8ddf7e2
+
+A second look at the same code, where the review above didn't look. I found no new bug. Its bug is still open.
+
+### Tried
+- About 17,500 made-up songs with triplets, odd tempos, marks, captions and counts, against a separate model
+  in exact fractions. It agreed on which songs fit (rule 6), the smallest allowance, and each highlight's and
+  dot's sector. Following the advice for a caption or a rest never got the same advice for that line again.
+- The pitch of all 189 note names, measured in the WAV. The font and dots, by eye. Pictures that stand still
+  for longer than a GIF's frame can last. Crowded 80-minute discs to a GIF, with and without `--show-hidden`,
+  in under 2 s each.
+- 1,500 discs with a changed command or table and a *right* checksum. None crashed `play` or `info`, and the
+  two always gave the same exit code.
+- Four signals and a limit on file size during a save, and four packs to one file at once. The file was
+  always the old one or a whole new one. A signal leaves a hidden part file, which the next save of that
+  file removes.
+- Odd text: UTF-16, Unicode spaces, control characters, `#` and `|` among words, malformed lengths, and the
+  largest numbers. Songs at and past the disc's end, marks named like options, and odd file names and times.
+
+### For the owner to decide
+NOTES.md allows each of these, but they could hurt a user.
+
+1. **`pack` writes over another song without a word.** In a copy of songs/, `singalong pack *.song` exits
+   with 0, and twinkle.song is now a disc of Amazing Grace. Should `pack` refuse to replace a file that isn't
+   a disc?
+2. **"No allowance fits" may be the fault of a later line, while the advice is for the named one.** So the
+   advice for a caption can be useless without `--linger` too. At `--allowance 1`, the song below is refused
+   for line 2 with "give this caption more time", though it has 400 s and more never helps. It needs allowance
+   2. What no allowance fits is "End": give that `r:4`, and the message offers `--allowance 2`.
+
+       notes r:800
+       caption Twinkle, Twinkle, Little Star
+       notes C4
+       words go
+       notes r
+       caption End
+
+3. **A count that opens the song is refused, and isn't given the advice that would keep it.** `count 4` /
+   `notes r:4 C4` / `words go` is told to "shorten or drop this count, or lower --notice". The lowest notice
+   doesn't help, even at allowance 8. Putting `notes r:2` first does, and the message doesn't suggest a rest.
+4. **A line can be named for room that a later count or line took,** if that one is due first. At
+   `--allowance 1`, `notes r:8` / `caption Twinkle, twinkle, little` / `count 5` / `notes C4` / `words go` is
+   refused for the caption, with no word of the count. Without the count, it packs. 13 of about 6,500
+   refusals named a line that fits without the lines after it.
