@@ -334,6 +334,21 @@ fn scratch_disc(offset: Size) {
   write_file("a.disc", bytes)
 }
 
+test "a song isn't written over, though an old disc is" with scenarios {
+  (one, two) = ("notes r:8 C4\nwords one\n", "notes r:8 E4\nwords two\n")
+  with_tool(() => {
+    write_file("a.song", one)
+    write_file("b.song", two)
+    write_file("old.disc", "SING\u{1} and then the rest of an old disc\n")
+    expect run_command("pack a.song b.song")
+      == refused(2, "b.song isn't a sing-along disc, so it won't be written over")
+    expect run_command("pack b.song old.disc") == CommandResult {}
+    expect run_command("play old.disc --audio a.song")
+      == refused(2, "a.song isn't a WAV file, so it won't be written over")
+    expect bytes_of("a.song") == one.bytes and bytes_of("b.song") == two.bytes
+  })
+}
+
 test "the sound from a mark is the end of the whole sound" with scenarios {
   with_packed_disc(() => {
     expect run_command("play a.disc --audio whole.wav") == CommandResult {}
