@@ -349,6 +349,59 @@ test "a song isn't written over, though an old disc is" with scenarios {
   })
 }
 
+// How a file begins: as one of the outputs does, nearly so, or with nothing in particular.
+table Opening | text: Str {
+  nothing     | ""
+  song        | "notes C4"
+  disc        | "SING\u{2}"
+  old_disc    | "SING\u{1}"
+  future_disc | "SING\u{3}"
+  sing        | "SING"
+  sound       | "RIFF"
+  riff        | "RIF"
+  pictures    | "GIF8"
+  gif         | "GIF"
+}
+
+data OldFile { opening: Opening, rest: List<u8> }
+
+fn OldFile.bytes(self) -> List<u8> { concat([@opening.text, @rest]) }
+
+test "a command replaces only empty files and those of its own kind, or else writes nothing" (
+  x: OldFile,
+  y: OldFile,
+) with scenarios {
+  // Each command, and the ways in which its outputs x and y may begin.
+  (command, own): (Str, List<(Str, List<Str>)>) = each(
+    ("pack a.song x", [("x", ["SING\u{1}", "SING\u{2}"])]),
+    ("play a.disc --audio x", [("x", ["RIFF"])]),
+    ("play a.disc --video y", [("y", ["GIF8"])]),
+    ("play a.disc --audio x --video y", [("x", ["RIFF"]), ("y", ["GIF8"])]),
+    ("play a.disc --audio new --video y", [("y", ["GIF8"])]),
+  )
+
+  with_tool(() => {
+    write_file("a.song", "notes C4")
+    expect run_command("pack a.song a.disc") == CommandResult {}
+    write_file("x", x.bytes())
+    write_file("y", y.bytes())
+    foreign = own.first_where(((name, openings)) => {
+      had = bytes_of(name)
+      not had.is_empty() and not openings.any(opening => had.starts_with(opening))
+    })
+
+    answer = run_command(command)
+    if foreign is some((name, _)) {
+      expect answer.exit_code == 2 and answer.stderr.starts_with("singalong: {name} isn't ")
+      expect bytes_of("x") == x.bytes() and bytes_of("y") == y.bytes()
+      expect read_file_bytes("new") is none
+    } else {
+      expect answer == CommandResult {}
+      for (name, _) in own { expect not [x.bytes(), y.bytes()].has(bytes_of(name)) }
+    }
+  })
+}
+
 test "the sound from a mark is the end of the whole sound" with scenarios {
   with_packed_disc(() => {
     expect run_command("play a.disc --audio whole.wav") == CommandResult {}
