@@ -16,6 +16,7 @@
 10. Each dot of a count goes out in the very sector in which its beat starts, as a note there would.
 11. Lingering changes no sound, and no syllable's or dot's time.
 12. Without `--linger`, or with 0s, a song packs to the same bytes as before there was that option, or gets the same refusal.
+13. No command writes over a file of another kind, such as my song.
 
 ## Other rules
 - A song's time is the disc's time. No silence is added at the start, and one second is added at the end.
@@ -48,3 +49,4 @@
 - Packing a song again with the same options gives the same bytes. So does an edit or an option that changes nothing on the disc, and those count as one pack.
 - `play` and `info` refuse any file that begins with `SING` and the byte 1, and say to pack it again. That format had no fingerprint.
 - Each output file is replaced whole or not at all. It can't be the input, the other output or a pipe, and a disc can't be read from a pipe. The sound is saved first, and stays if the pictures are then refused or can't be saved.
+- An existing regular file that isn't empty is replaced only if it begins as that output does: `SING` and the byte 1 or 2 for a disc, `RIFF` for sound and `GIF8` for pictures. Otherwise, or if it can't be read, the command exits with 2, names the file and writes nothing, not even `play`'s other output. Outputs are looked at once, before the song or the disc is read.

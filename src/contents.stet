@@ -81,6 +81,11 @@ pub fn encode(contents: Contents) -> List<u8> {
   bytes
 }
 
+// Whether a file that begins with these bytes was meant as a disc, in this format or the old one.
+pub fn has_signature(head: [u8]) -> Bool {
+  head.starts_with(signature) or head.starts_with(old_signature)
+}
+
 // Returns the size of the whole table, given at least the file's first `head_size` bytes, or all of
 // a shorter file.
 pub fn size(head: [u8]) -> Size {

@@ -49,6 +49,17 @@ Info is cli.Cli
 // A command line that's well formed, but asks for something impossible.
 type BadRequest { message: Text }
 
+table Output | noun: Str {
+  disc       | "a sing-along disc"
+  sound      | "a WAV file"
+  pictures   | "a GIF file"
+}
+
+// The only way that a file changes is by a save, and none starts until what it would replace has
+// been looked at.
+claim never uses files except [files.read, io.save_with]
+claim before io.save_with(path, _) { require_replaceable(path) returned _ }
+
 fn main() -> u8 {
   action = cli.read<Action>("singalong") catch e { return cli.report(e) }
   input = action.input_name()
@@ -88,6 +99,7 @@ fn pack(source: cli.File, target: cli.File, options: Pack) {
   claim before io.save_with { planner.plan returned _ }
 
   require_different(source, target)
+  require_replaceable(target.path(), :disc)
   tune = song.parse(io.read(source.path()))
   settings = planner.Settings {
     allowance: options.allowance,
@@ -112,6 +124,9 @@ fn play(source: cli.File, options: Play) {
     require_different(source, pictures)
     if options.audio is some(sound) { require_different(sound, pictures) }
   }
+
+  if options.audio is some(sound) { require_replaceable(sound.path(), :sound) }
+  if options.video is some(pictures) { require_replaceable(pictures.path(), :pictures) }
 
   opened = disc.open(source.path())
   playback = Playback(opened, options.from.map(name => find_mark(opened.contents.marks, name)))
@@ -140,5 +155,25 @@ fn require_different(a: cli.File, b: cli.File) {
   is_same_path = io.is_within(a.path(), b.path()) and io.is_within(b.path(), a.path())
   if is_same_path or io.is_same_file(a.path(), b.path()) {
     fail BadRequest { message: "{a.text()} and {b.text()} are the same file" }
+  }
+}
+
+// Keeps an output from being written over a file of another kind, such as a song.
+fn require_replaceable(path: Path, output: Output) {
+  found = io.stat(path) else return
+  if found.kind is not :file or found.size == 0 { return }
+
+  var head = [u8(0); contents.head_size]
+  size = io.open(path).read_at(0, edit head)
+  if not output.begins_like(head[..size]) {
+    fail BadRequest { message: "{path} isn't {output.noun}, so it won't be written over" }
+  }
+}
+
+fn Output.begins_like(self, head: [u8]) -> Bool {
+  match self {
+    :disc => contents.has_signature(head)
+    :sound => head.starts_with("RIFF")
+    :pictures => head.starts_with("GIF8")
   }
 }

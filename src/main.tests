@@ -314,7 +314,7 @@ test "pack's other refusals" with scenarios {
 
 test "whatever fails, a disc is the old one or the new one" with scenarios {
   with_tool(() => {
-    write_file("a.disc", "an older disc")
+    write_file("a.disc", "SING\u{2} and the rest of an older disc")
     check_all_or_nothing("pack a.song a.disc")
   })
 }
@@ -415,9 +415,9 @@ test "the sound from a mark is the end of the whole sound" with scenarios {
 
 test "whatever fails, a recording is the old one or the new one" with scenarios {
   set_time_limit(120s)
-  option = each("--audio", "--video")
+  (option, opening) = each(("--audio", "RIFF"), ("--video", "GIF8"))
   with_packed_disc(() => {
-    write_file("out", "an older recording")
+    write_file("out", "{opening} and the rest of an older recording")
     check_all_or_nothing("play a.disc --from again {option} out")
   })
 }

@@ -29,9 +29,10 @@ for audio, video, outputs_exist in itertools.product(NAMES, NAMES, [False, True]
         (folder / "disc").write_bytes(disc)
         for link, target in LINKS.items():
             (folder / link).symlink_to(target)
+        older = {file: "RIFF older" if file == NAMES[audio] else "GIF8 older" for file in "ab"}
         if outputs_exist:
-            (folder / "a").write_text("older")
-            (folder / "b").write_text("older")
+            for file, text in older.items():
+                (folder / file).write_text(text)
 
         command = [os.environ["PROGRAM"], "play", "disc", "--audio", audio, "--video", video]
         result = subprocess.run(command, cwd=folder, capture_output=True, text=True)
@@ -42,4 +43,15 @@ for audio, video, outputs_exist in itertools.product(NAMES, NAMES, [False, True]
         else:
             assert result.returncode == 2 and "are the same file" in result.stderr, case
             if outputs_exist:
-                assert (folder / "a").read_text() == (folder / "b").read_text() == "older", case
+                assert all((folder / file).read_text() == text for file, text in older.items()), case
+
+# A song is spared under any name, and a pipe is refused without waiting to read it.
+os.symlink("song", "to-song")
+os.link("song", "also-song")
+os.mkfifo("pipe")
+Path("other").write_text("notes D4")
+for name in ["song", "to-song", "also-song", "pipe"]:
+    for arguments in [["pack", "other", name], ["play", "disc", "--audio", name], ["play", "disc", "--video", name]]:
+        result = subprocess.run([os.environ["PROGRAM"], *arguments], capture_output=True, text=True, timeout=20)
+        assert result.returncode == 2 and name in result.stderr, arguments
+        assert Path("song").read_text() == Path("also-song").read_text() == "notes C4", arguments
