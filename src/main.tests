@@ -277,6 +277,30 @@ test "a song that's refused only for lingering is told so" with scenarios {
   })
 }
 
+test "what's named is the first thing that's too much, and not what it crowds out" with scenarios {
+  (source, options, message) = each(
+    (
+      "tempo 60\nnotes r:4 C4\nwords a\n"
+        + ["b", "c", "d", "e"].map(word => "notes C4\nwords {word}\n").join(""),
+      "--allowance 1 --notice 1s --linger 2020ms",
+      `a.song:11: "e" cannot fit: it crowds out "d" on line 9, since highlighting that takes 1 `
+        + "command, and there's room for 0 from 0:07.00 to 0:07.00. The song would fit with "
+        + "--allowance 7. It would fit without --linger.",
+    ),
+    (
+      "notes r:8\ncaption Twinkle, twinkle, little\ncount 5\nnotes C4\nwords go\n",
+      "--allowance 1",
+      `a.song:3: the count for "go" cannot fit: it crowds out "Twinkle, twinkle, little" on line 2, `
+        + "since drawing that takes 96 commands, and there's room for 89 from 0:00.00 to 0:02.00. "
+        + "The song would fit with --allowance 2.",
+    ),
+  )
+  with_tool(() => {
+    write_file("a.song", source)
+    expect run_command("pack a.song a.disc {options}") == refused(1, message)
+  })
+}
+
 test "lingering isn't blamed if the song would still need a larger allowance" with scenarios {
   with_tool(() => {
     answer = run_command("pack a.song a.disc --allowance 1 --linger 1s")
