@@ -1,5 +1,86 @@
+import random
 import ./helpers { Lingering, Notice, made_up_song }
 import ./planner { Linger }
+
+// A song file and the options to pack it with. What's worked out from these reads the file's rows,
+// and asks the planner whether they pack.
+data Attempt { rows: List<Text>, settings: Settings }
+
+data Draw { seed: u64, allowance: Allowance, notice: Notice, lingering: Lingering }
+
+// Tries some made-up songs, and then some cramped ones.
+fn Draw.attempt(self) -> Attempt {
+  if each(false, true) { return cramped(@seed +% u64(each(0..20))) }
+  (notice, linger) = (@notice.sectors(), @lingering.sectors())
+  Attempt { rows: rows_of(@seed), settings: Settings { allowance: @allowance, notice, linger } }
+}
+
+// A song of a few sectors to a line, in which commands often compete for the same sector.
+fn cramped(seed: u64) -> Attempt {
+  var rng = random.new(seed)
+  var rows: List<Text> = ["tempo 3000", "notes r:{8 + rng.below(40)}"]
+  for at in 0..2 + rng.below(8) {
+    if rng.below(3) == 0 { rows.push("count {1 + rng.below(8)}") }
+    if rng.below(5) == 0 { rows.push("mark m{at}") }
+    if rng.below(6) == 0 {
+      rows.extend(["notes r:{49 + rng.below(12)}", "caption {"c".repeat(1 + rng.below(20))}"])
+    }
+
+    rows.push("notes r:{1 + rng.below(6)}/2 C4:{1 + rng.below(6)} C4")
+    rows.push("words {at}{"w".repeat(rng.below(3))}-w")
+  }
+
+  settings = Settings {
+    allowance: 1 + rng.below(3),
+    notice: 1 + rng.below(12),
+    linger: rng.below(2) * rng.below(16),
+  }
+
+  Attempt { rows, settings }
+}
+
+fn Attempt.refusal(self) -> Mistake? {
+  tune = song.parse(@rows.join("\n"))
+  _ = planner.plan(tune, @settings) catch missed { return explain(tune, @settings, missed) }
+  none
+}
+
+fn Attempt.packs(self) -> Bool {
+  _ = planner.plan(song.parse(@rows.join("\n")), @settings) catch CannotFit(_) { return false }
+  true
+}
+
+// The line numbers of the words, captions and counts, with each count just after its own words.
+fn Attempt.numbers(self) -> List<Size> {
+  var numbers = List<Size>(), count: Size? = none
+  for at, row in @rows {
+    if row.starts_with("count ") { count = at + 1 }
+    if is_line(row) { numbers.push(at + 1) }
+    if row.starts_with("words ") and count.take() is some(number) { numbers.push(number) }
+  }
+
+  numbers
+}
+
+fn Attempt.rank(self, number: Size) -> Size {
+  @numbers().find(number) else panic("the row isn't words, a caption or a count")
+}
+
+// Blanks all but this many of the words, captions and counts.
+fn Attempt.keeping(self, kept: Size) -> Attempt {
+  var rows = copy @rows
+  for number in @numbers()[kept..] { rows[number - 1] = "" }
+  Attempt { ..self, rows }
+}
+
+test "a song packs without what's named and all after it, but not without just those after it" (
+  draw: Draw,
+) {
+  attempt = draw.attempt()
+  named = attempt.rank(attempt.refusal()?.line_number else return)
+  expect attempt.keeping(named).packs()
+  expect not attempt.keeping(named + 1).packs()
+}
 
 // The refusal of a song at the largest allowance, which leaves no allowance to advise.
 data Refusal { missed: CannotFit, mistake: Mistake }
