@@ -15,8 +15,9 @@
 9. A disc just as `pack` wrote it is never refused, from its start or from any mark.
 10. Each dot of a count goes out in the very sector in which its beat starts, as a note there would.
 11. Lingering changes no sound, and no syllable's or dot's time.
-12. Without `--linger`, or with 0s, a song packs to the same bytes as before there was that option, or gets the same refusal.
+12. Without `--linger`, or with 0s, a song packs to the same bytes as before there was that option, or is still refused.
 13. No command writes over a file of another kind, such as my song.
+14. A refused song packs once the named words, caption or count, and those after it, are taken out. With only those after it out, it's still refused.
 
 ## Other rules
 - A song's time is the disc's time. No silence is added at the start, and one second is added at the end.
@@ -41,7 +42,8 @@
 - Dots can't be drawn until the line four before theirs is finished and has lingered, nor before the run-in of any mark that's in an earlier sector than their last beat.
 - A dot costs two tile commands and a color command to put it out, and showing a count's dots costs one more.
 - A count that would begin before the song is refused as the file is read, like a line that's too wide.
-- Only the first line, caption or count that cannot fit is named, going by when each is due, along with the smallest allowance that fits the whole song with the same `--linger`, if there is one. If the song would fit at the allowance asked for with no lingering, the message ends by saying so.
+- Words, captions and counts are taken in the file's order, but each count just after its own words. A refusal names the first that doesn't fit together with those before it, keeping all notes and marks. If it's an earlier one that then misses its deadline, the reason says which one is crowded out.
+- A refusal gives the smallest allowance that fits the whole song with the same `--linger`, if there is one. If the song would fit at the allowance asked for with no lingering, the message ends by saying so.
 - If no allowance fits, the advice for a count is to shorten or drop it, and for a caption to give it more time. For words, it's to add a rest. That's to go after the last mark between the named line and the words or caption before it (or the song's start), or with no mark there, before the line.
 - `--show-hidden` shows memory that a viewer never sees, so rule 3 doesn't cover it.
 - Damage is whatever a CRC-32 or an impossible value gives away. `play` stops at it and records nothing, but doesn't read or check sectors before its run-in. `info` checks them all.

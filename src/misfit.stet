@@ -1,58 +1,101 @@
 // Tells a song's author why a line or a count cannot fit, and what would help.
-import ./planner { CannotFit, Settings, Task }
+import ./planner { CannotFit, Job, Settings, Task }
 import ./sector { Allowance }
-import ./song { Count, Line, Mistake, Song, count_advice }
+import ./song { Count, Item, Mistake, Song, count_advice }
 import ./timeline { time_text }
 
-pub fn explain(song: Song, settings: Settings, missed: CannotFit) -> Mistake {
-  line = song.lines[missed.job.line_index]
-  count = count_named(line, missed.job.task)
-  name = if count is none { "\"{line.text}\"" } else { "the count for \"{line.text}\"" }
+pub fn explain(song: Song, settings: Settings, refusal: CannotFit) -> Mistake {
+  Misfit { item, missed } = first_misfit(song, settings, refusal)
   advice = if smallest_allowance(song, settings) is some(allowance) {
     "The song would fit with --allowance {allowance}"
-  } else if count is not none {
+  } else if item.is_count {
     "{count_advice}"
-  } else if line.kind is :caption(_, _) {
+  } else if song.lines[item.line_index].kind is :caption(_, _) {
     "No allowance fits the whole song: give this caption more time"
   } else {
-    place = place_for_rest(song, missed.job.line_index)
+    place = place_for_rest(song, item.line_index)
     "No allowance fits the whole song: add a rest {place}, or lower --notice"
   }
 
-  var message = "{name} cannot fit: {reason(line, missed)}. {advice}."
+  var message = "{name_of(song, item)} cannot fit: {reason(song, item, missed)}. {advice}."
   if settings.linger > 0 and fits(song, Settings { ..settings, linger: 0 }) {
     message.add(" It would fit without --linger.")
   }
 
-  Mistake { line_number: count?.number else line.number, message }
+  Mistake { line_number: number_of(song, item), message }
 }
 
-// The line's count, if the task is one of its dots' and not the line's own.
-fn count_named(line: Line, task: Task) -> Count? {
-  match task {
-    :draw | :show(_) | :highlight(_) | :hide => none
-    :draw_dots(_) | :show_dots(_) | :put_out(_) => line.count()
+// The first item that doesn't fit together with those before it, and the job that then misses its
+// deadline, which may be an earlier item's.
+data Misfit { item: Item, missed: CannotFit }
+
+// `refusal` is the whole song's first miss. The answer is nearly always within a few items of that
+// job's, and each try takes a pass over the song, so this binary search starts there and fans out.
+fn first_misfit(song: Song, settings: Settings, refusal: CannotFit) -> Misfit {
+  items = song.items()
+  var fitting = 0, refused = items.size, found: Misfit? = none, reach = 0
+  while fitting < refused {
+    suspect = owner_of((found?.missed else refusal).job)
+    near = items.find(suspect) else panic("the job isn't one of the song's")
+    at = ((fitting + refused) / 2).clamp(near - reach, near + reach).clamp(fitting, refused - 1)
+    reach = min(2 * reach + 1, items.size)
+    match planner.first_miss(song.as_far_as(items[at]), settings) {
+      some(miss) => (refused, found) = (at, Misfit { item: items[at], missed: miss })
+      none => fitting = at + 1
+    }
   }
+
+  found else panic("the song fits")
 }
 
-fn reason(line: Line, missed: CannotFit) -> Text {
-  window = missed.job.window
+fn owner_of(job: Job) -> Item {
+  is_count = match job.task {
+    :draw | :show(_) | :highlight(_) | :hide => false
+    :draw_dots(_) | :show_dots(_) | :put_out(_) => true
+  }
+
+  Item { line_index: job.line_index, is_count }
+}
+
+fn count_of(song: Song, item: Item) -> Count? {
+  if item.is_count { song.lines[item.line_index].count() } else { none }
+}
+
+fn name_of(song: Song, item: Item) -> Text {
+  text = song.lines[item.line_index].text
+  if item.is_count { "the count for \"{text}\"" } else { "\"{text}\"" }
+}
+
+fn number_of(song: Song, item: Item) -> Size {
+  count_of(song, item)?.number else song.lines[item.line_index].number
+}
+
+fn reason(song: Song, item: Item, missed: CannotFit) -> Text {
+  (line, owner, window) = (song.lines[item.line_index], owner_of(missed.job), missed.job.window)
   from = time_text(window.release)
   if line.kind is :caption(start, end) and end - start < planner.caption_time {
     "it has to be in view for a second, and its notes last {time_text(end - start)}"
+  } else if owner != item {
+    "it crowds out {name_of(song, owner)} on line {number_of(song, owner)}, since "
+      + shortfall(missed, "that")
   } else if line.kind is :caption(_, _) and window.deadline < window.release {
     "it has to be in view by {time_text(window.deadline)} and can't be drawn until {from}"
   } else if window.deadline < window.release {
-    timing = match count_named(line, missed.job.task) {
+    timing = match count_of(song, item) {
       some(count) => "it begins at {time_text(count.first_beat())}"
       none => "it's sung at {time_text(line.start())}"
     }
 
     "{timing} and can't be drawn until {from}, which is too little notice"
   } else {
-    "{action(missed.job.task)} takes {missed.needed.with_noun("command", "commands")}, and there's "
-      + "room for {missed.room} from {from} to {time_text(window.deadline)}"
+    shortfall(missed, "it")
   }
+}
+
+fn shortfall(missed: CannotFit, pronoun: Str) -> Text {
+  Job { task, window, .. } = missed.job
+  "{action(task, pronoun)} takes {missed.needed.with_noun("command", "commands")}, and there's room "
+    + "for {missed.room} from {time_text(window.release)} to {time_text(window.deadline)}"
 }
 
 // A line can't be drawn before the run-in of the last mark above it, and a rest before that mark
@@ -63,12 +106,14 @@ fn place_for_rest(song: Song, index: Size) -> Text {
   "after mark {mark.name}"
 }
 
-table action(task: Task) -> Str {
-  :draw or :draw_dots(_)    => "drawing it"
-  :show(_) or :show_dots(_) => "showing it"
-  :put_out(_)               => "putting out a dot"
-  :highlight(_)             => "highlighting it"
-  :hide                     => "hiding it"
+fn action(task: Task, pronoun: Str) -> Text {
+  match task {
+    :draw | :draw_dots(_) => "drawing {pronoun}"
+    :show(_) | :show_dots(_) => "showing {pronoun}"
+    :put_out(_) => "putting out a dot"
+    :highlight(_) => "highlighting {pronoun}"
+    :hide => "hiding {pronoun}"
+  }
 }
 
 // The smallest allowance above the one that failed at which the whole song fits.
@@ -80,7 +125,4 @@ fn smallest_allowance(song: Song, failed: Settings) -> Allowance? {
   none
 }
 
-fn fits(song: Song, settings: Settings) -> Bool {
-  _ = planner.plan(song, settings) catch CannotFit(_) { return false }
-  true
-}
+fn fits(song: Song, settings: Settings) -> Bool { planner.first_miss(song, settings) is none }

@@ -82,6 +82,41 @@ test "a song packs without what's named and all after it, but not without just t
   expect not attempt.keeping(named + 1).packs()
 }
 
+// The name of the words, caption or count on a line of the file, and how many tiles it takes.
+fn Attempt.describe(self, number: Size) -> (Text, Int) {
+  for line in song.parse(@rows.join("\n")).lines {
+    if line.number == number { return ("\"{line.text}\"", 4 * line.text.size) }
+    if line.count() is some(count) and count.number == number {
+      return ("the count for \"{line.text}\"", 2 * count.beats.size)
+    }
+  }
+
+  panic("the row isn't words, a caption or a count")
+}
+
+test "a reason is about what's named, or else says which earlier line that crowds out" (
+  draw: Draw,
+) {
+  attempt = draw.attempt()
+  Mistake { line_number, message } = attempt.refusal() else return
+  var subject = line_number, opening = "{attempt.describe(line_number).0} cannot fit: "
+  if message.cut_text(" on line ").1 is some(rest) {
+    subject = rest.cut(',').0.to_int() else panic("no line is given")
+    expect attempt.rank(subject) < attempt.rank(line_number)
+    opening.add("it crowds out {attempt.describe(subject).0} on line {subject}, since ")
+  }
+
+  why = message.strip_prefix(opening) else panic("the wrong name is given")
+  if why.starts_with("drawing ") {
+    expect why.contains(" takes {attempt.describe(subject).1} commands, ")
+  }
+
+  kind = attempt.rows[subject - 1].cut(' ').0
+  if why.starts_with("highlighting ") or why.starts_with("it's sung ") { expect kind == "words" }
+  if why.starts_with("putting out ") or why.starts_with("it begins ") { expect kind == "count" }
+  if why.starts_with("it has to be in view ") { expect kind == "caption" }
+}
+
 // The refusal of a song at the largest allowance, which leaves no allowance to advise.
 data Refusal { missed: CannotFit, mistake: Mistake }
 

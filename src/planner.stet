@@ -98,6 +98,14 @@ pub fn plan(song: Song, settings: Settings) -> Channel {
   channel
 }
 
+// Returns none if the song fits. This is much quicker than planning it.
+pub fn first_miss(song: Song, settings: Settings) -> CannotFit? {
+  claim if result is not none { is_impossible(song, settings) }
+
+  _ = draft(song, settings, head_start: song.sector_count) catch missed { return missed }
+  none
+}
+
 // Whether no order would send every job's commands inside its window, however soon lines are shown.
 spec fn is_impossible(song: Song, settings: Settings) -> Bool {
   jobs = jobs_by_deadline(song, settings, head_start: song.sector_count)

@@ -92,6 +92,35 @@ pub type Song {
   claim every line in @lines { line.end() + melody.run_out <= @sector_count }
   claim every mark in @marks { mark.start + melody.run_out <= @sector_count }
 
+// A line of words or a caption, or else that line's count.
+pub data Item { line_index: Size, is_count: Bool }
+
+// The items in the file's order, but with each count just after its own words.
+pub fn Song.items(self) -> List<Item> {
+  claim every item in result { item.line_index < @lines.size }
+
+  var items = List<Item>()
+  for line_index, line in @lines {
+    items.push(Item { line_index, is_count: false })
+    if line.count() is not none { items.push(Item { line_index, is_count: true }) }
+  }
+
+  items
+}
+
+// The song with all of its notes and marks, but no items after this one.
+pub fn Song.as_far_as(self, last: Item) -> Song {
+  require last.line_index < @lines.size
+
+  var lines = copy @lines[..last.line_index + 1]
+  line = @lines[last.line_index]
+  if line.kind is :words(syllables, _) and not last.is_count {
+    lines[last.line_index] = Line { ..line, kind: :words(syllables, none) }
+  }
+
+  Song { notes: @notes, lines, marks: @marks, sector_count: @sector_count }
+}
+
 pub spec fn syllables_are_in_order(syllables: [Syllable]) -> Bool {
   every at, syllable in syllables {
     every earlier in 0..at { syllables[earlier].end <= syllable.start }
