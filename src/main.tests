@@ -137,6 +137,22 @@ test "a caption that cannot fit is named, with an allowance or with advice" with
   })
 }
 
+test "a caption whose row is taken is told to add rests, however long it lasts" with scenarios {
+  (lines, beats) = ("notes C4 C4\nwords a b\n".repeat(4), each(2, 40, 400))
+  with_tool(() => {
+    write_file("a.song", "notes r:8\n{lines}notes r:{beats}\ncaption Solo\n")
+    answer = run_command("pack a.song a.disc --linger 6s")
+    expect answer.exit_code == 1
+      and answer.stderr.ends_with(
+        "No allowance fits the whole song: add a line of rests before this caption's notes. It would "
+          + "fit without --linger.\n"
+      )
+
+    write_file("a.song", "notes r:8\n{lines}notes r:8\nnotes r:{beats}\ncaption Solo\n")
+    expect run_command("pack a.song a.disc --linger 6s") == CommandResult {}
+  })
+}
+
 test "a caption and a count cost the commands that they should" with scenarios {
   with_tool(() => {
     write_file("a.song", "notes r:16\ncaption Take-off  _ 2\ncount 4\nnotes C4\nwords go\n")
