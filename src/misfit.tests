@@ -33,7 +33,7 @@ fn cramped(seed: u64) -> Attempt {
   settings = Settings {
     allowance: 1 + rng.below(3),
     notice: 1 + rng.below(12),
-    linger: rng.below(2) * rng.below(16),
+    linger: [0, 0, 1, 1, 12][rng.below(5)] * rng.below(16),
   }
 
   Attempt { rows, settings }
@@ -189,4 +189,27 @@ test "a long rest gives a line time to be drawn, anywhere that the advice allows
     job = refusal(rested, notice, linger)?.missed.job else continue
     expect job.line_index != refused.missed.job.line_index or job.task is not :draw | :show(_)
   }
+}
+
+// This is longer than any notice or lingering that's drawn, and is a whole number of sectors at the
+// tempos that notes have.
+const long_rest = "r:1050"
+
+test "a caption fits once its advice is followed, though a short one may need both kinds" (
+  draw: Draw,
+) {
+  var attempt = draw.attempt()
+  attempt.settings.allowance = sector.max_allowance
+  var mistake = attempt.refusal() else return
+  (number, named) = (mistake.line_number, attempt.rank(mistake.line_number))
+  if not attempt.rows[number - 1].starts_with("caption ") { return }
+  attempt = attempt.keeping(named + 1)
+  if mistake.message.contains("give this caption more time") {
+    attempt.rows[number - 2].add(" {long_rest}")
+    mistake = attempt.refusal() else return
+  }
+
+  expect mistake.message.contains("add a line of rests before this caption's notes")
+  attempt.rows.insert(number - 2, "notes {long_rest}")
+  expect attempt.packs()
 }
