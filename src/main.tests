@@ -127,7 +127,8 @@ test "a caption that cannot fit is named, with an allowance or with advice" with
     (
       "notes r:2\ncaption Solo\n",
       `a.song:2: "Solo" cannot fit: drawing it takes 16 commands, and there's room for 2 from `
-        + "0:00.00 to 0:00.00. No allowance fits the whole song: give this caption more time.",
+        + "0:00.00 to 0:00.00. No allowance fits the whole song: add a line of rests before this "
+        + "caption's notes.",
     ),
   )
   with_tool(() => {
@@ -282,7 +283,7 @@ test "a song that's refused only for lingering is told so" with scenarios {
       "notes r:2\ncaption e\n",
       "10s",
       `a.song:12: "e" cannot fit: it has to be in view by 0:09.00 and can't be drawn until 0:14.98. `
-        + "No allowance fits the whole song: give this caption more time.",
+        + "No allowance fits the whole song: add a line of rests before this caption's notes.",
     ),
   )
   with_tool(() => {

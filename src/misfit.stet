@@ -10,11 +10,8 @@ pub fn explain(song: Song, settings: Settings, refusal: CannotFit) -> Mistake {
     "The song would fit with --allowance {allowance}"
   } else if item.is_count {
     "{count_advice}"
-  } else if song.lines[item.line_index].kind is :caption(_, _) {
-    "No allowance fits the whole song: give this caption more time"
   } else {
-    place = place_for_rest(song, item.line_index)
-    "No allowance fits the whole song: add a rest {place}, or lower --notice"
+    "No allowance fits the whole song: {remedy(song, item)}"
   }
 
   var message = "{name_of(song, item)} cannot fit: {reason(song, item, missed)}. {advice}."
@@ -96,6 +93,16 @@ fn shortfall(missed: CannotFit, pronoun: Str) -> Text {
   Job { task, window, .. } = missed.job
   "{action(task, pronoun)} takes {missed.needed.with_noun("command", "commands")}, and there's room "
     + "for {missed.room} from {time_text(window.release)} to {time_text(window.deadline)}"
+}
+
+// How to change the song, for words or a caption that no allowance fits.
+fn remedy(song: Song, item: Item) -> Text {
+  if song.lines[item.line_index].kind is :caption(start, end) {
+    if end - start < planner.caption_time { return "give this caption more time" }
+    return "add a line of rests before this caption's notes"
+  }
+
+  "add a rest {place_for_rest(song, item.line_index)}, or lower --notice"
 }
 
 // A line can't be drawn before the run-in of the last mark above it, and a rest before that mark

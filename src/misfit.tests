@@ -143,6 +143,12 @@ fn landmark(rows: [Text], mistake: Mistake) -> Size? {
   rows[..mistake.line_number - 1].find_last_where(row => row.starts_with("mark ") or is_line(row))
 }
 
+// Whether the caption on this line of the file has notes that last under a second.
+fn is_short(rows: [Text], number: Size) -> Bool {
+  lines = song.parse(rows.join("\n")).lines
+  lines.any(line => line.number == number and line.end() - line.start() < 50)
+}
+
 test "the advice suits the row that's named, and puts a rest after any mark since the line before" (
   seed: u64,
   notice: Notice,
@@ -159,7 +165,8 @@ test "the advice suits the row that's named, and puts a rest after any mark sinc
   advice = match rows[mistake.line_number - 1].cut(' ').0 {
     "words" => "add a rest {place}, or lower --notice"
     "count" => "shorten or drop this count, or lower --notice"
-    "caption" => "give this caption more time"
+    "caption" if is_short(rows, mistake.line_number) => "give this caption more time"
+    "caption" => "add a line of rests before this caption's notes"
     else => panic("the wrong row is named")
   }
 
