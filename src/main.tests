@@ -154,6 +154,21 @@ test "a caption whose row is taken is told to add rests, however long it lasts" 
   })
 }
 
+test "a line that only needs more allowance is told so, and which line none fits" with scenarios {
+  with_tool(() => {
+    write_file(
+      "a.song",
+      "notes r:800\ncaption Twinkle, Twinkle, Little Star\nnotes C4\nwords go\nnotes r\ncaption End\n",
+    )
+    expect run_command("pack a.song a.disc --allowance 1") == refused(
+      1,
+      `a.song:2: "Twinkle, Twinkle, Little Star" cannot fit: drawing it takes 116 commands, and `
+        + "there's room for 101 from 0:00.00 to 0:02.00. This would fit with --allowance 2, but no "
+        + "allowance fits line 6.",
+    )
+  })
+}
+
 test "a caption and a count cost the commands that they should" with scenarios {
   with_tool(() => {
     write_file("a.song", "notes r:16\ncaption Take-off  _ 2\ncount 4\nnotes C4\nwords go\n")
