@@ -117,6 +117,34 @@ test "a reason is about what's named, or else says which earlier line that crowd
   if why.starts_with("it has to be in view ") { expect kind == "caption" }
 }
 
+fn Attempt.at_allowance(self, allowance: Allowance) -> Attempt {
+  Attempt { ..self, settings: Settings { ..@settings, allowance } }
+}
+
+fn Attempt.least_allowance(self) -> Allowance? {
+  for allowance in 1..=8 {
+    if @at_allowance(allowance).packs() { return allowance }
+  }
+
+  none
+}
+
+test "the song is only to be changed if no allowance fits it as far as what's named" (draw: Draw) {
+  attempt = draw.attempt()
+  Mistake { line_number, message } = attempt.refusal() else return
+  so_far = attempt.keeping(attempt.rank(line_number) + 1)
+  if attempt.least_allowance() is some(allowance) {
+    expect message.contains(". The song would fit with --allowance {allowance}.")
+  } else if so_far.least_allowance() is some(allowance) {
+    hopeless = attempt.at_allowance(8).refusal()?.line_number else panic("the song packs")
+    expect message.contains(
+      ". This would fit with --allowance {allowance}, but no allowance fits line {hopeless}."
+    )
+  }
+
+  expect message.contains("No allowance fits") == (so_far.least_allowance() is none)
+}
+
 // The refusal of a song at the largest allowance, which leaves no allowance to advise.
 data Refusal { missed: CannotFit, mistake: Mistake }
 
