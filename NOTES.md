@@ -44,7 +44,8 @@
 - A count that would begin before the song is refused as the file is read, like a line that's too wide.
 - Words, captions and counts are taken in the file's order, but each count just after its own words. A refusal names the first that doesn't fit together with those before it, keeping all notes and marks. If it's an earlier one that then misses its deadline, the reason says which one is crowded out.
 - A refusal gives the smallest allowance that fits the whole song with the same `--linger`, if there is one. If the song would fit at the allowance asked for with no lingering, the message ends by saying so.
-- If no allowance fits, the advice for a count is to shorten or drop it, and for a caption to add a line of rests before its notes, or to give it more time if they last under a second, in whole sectors. For words, it's to add a rest. That's to go after the last mark between the named line and the words or caption before it (or the song's start), or with no mark there, before the line.
+- If no allowance fits the whole song, but one fits it as far as what's named, the refusal gives the smallest such allowance, and the line that `--allowance 8` would name.
+- If none fits it even that far, the advice for a count is to shorten or drop it, and for a caption to add a line of rests before its notes, or to give it more time if they last under a second, in whole sectors. For words, it's to add a rest. That's to go after the last mark between the named line and the words or caption before it (or the song's start), or with no mark there, before the line.
 - `--show-hidden` shows memory that a viewer never sees, so rule 3 doesn't cover it.
 - Damage is whatever a CRC-32 or an impossible value gives away. `play` stops at it and records nothing, but doesn't read or check sectors before its run-in. `info` checks them all.
 - A sector is damaged if it's from a different pack than the table of contents, whether they differ in words, sound, timing, marks or options. It's named as having a wrong checksum. A mix whose size is wrong, or whose table is part of one and part of another, is refused for that, and no sector is named.

@@ -1,20 +1,13 @@
 // Tells a song's author why a line or a count cannot fit, and what would help.
 import ./planner { CannotFit, Job, Settings, Task }
-import ./sector { Allowance }
+import ./sector { Allowance, max_allowance }
 import ./song { Count, Item, Mistake, Song, count_advice }
 import ./timeline { time_text }
 
 pub fn explain(song: Song, settings: Settings, refusal: CannotFit) -> Mistake {
   Misfit { item, missed } = first_misfit(song, settings, refusal)
-  advice = if smallest_allowance(song, settings) is some(allowance) {
-    "The song would fit with --allowance {allowance}"
-  } else if item.is_count {
-    "{count_advice}"
-  } else {
-    "No allowance fits the whole song: {remedy(song, item)}"
-  }
-
-  var message = "{name_of(song, item)} cannot fit: {reason(song, item, missed)}. {advice}."
+  var message = "{name_of(song, item)} cannot fit: {reason(song, item, missed)}."
+  message.add(" {advice(song, settings, item)}.")
   if settings.linger > 0 and fits(song, Settings { ..settings, linger: 0 }) {
     message.add(" It would fit without --linger.")
   }
@@ -95,6 +88,23 @@ fn shortfall(missed: CannotFit, pronoun: Str) -> Text {
     + "for {missed.room} from {time_text(window.release)} to {time_text(window.deadline)}"
 }
 
+fn advice(song: Song, settings: Settings, item: Item) -> Text {
+  widest = Settings { ..settings, allowance: max_allowance }
+  refusal = planner.first_miss(song, widest)
+    else return "The song would fit with --allowance {smallest_allowance(song, settings)}"
+
+  so_far = song.as_far_as(item)
+  if fits(so_far, widest) {
+    hopeless = first_misfit(song, widest, refusal).item
+    "This would fit with --allowance {smallest_allowance(so_far, settings)}, but no allowance fits "
+      + "line {number_of(song, hopeless)}"
+  } else if item.is_count {
+    "{count_advice}"
+  } else {
+    "No allowance fits the whole song: {remedy(song, item)}"
+  }
+}
+
 // How to change the song, for words or a caption that no allowance fits.
 fn remedy(song: Song, item: Item) -> Text {
   if song.lines[item.line_index].kind is :caption(start, end) {
@@ -123,13 +133,13 @@ fn action(task: Task, pronoun: Str) -> Text {
   }
 }
 
-// The smallest allowance above the one that failed at which the whole song fits.
-fn smallest_allowance(song: Song, failed: Settings) -> Allowance? {
-  for allowance in failed.allowance + 1..=sector.max_allowance {
+// The song has to fit at the largest allowance, and not at the one that failed.
+fn smallest_allowance(song: Song, failed: Settings) -> Allowance {
+  for allowance in failed.allowance + 1..max_allowance {
     if fits(song, Settings { ..failed, allowance }) { return allowance }
   }
 
-  none
+  max_allowance
 }
 
 fn fits(song: Song, settings: Settings) -> Bool { planner.first_miss(song, settings) is none }
