@@ -212,6 +212,40 @@ test "a count that cannot fit is named, with an allowance or with advice" with s
   })
 }
 
+test "a count is told to add a rest, and to lower --notice only if that could do" with scenarios {
+  (source, options, advice) = each(
+    ("count 4\nnotes r:4 C4\nwords go\n", "", "before its line, or shorten or drop this count"),
+    (
+      "count 4\nnotes r:5 C4\nwords go\n",
+      "--notice 1s",
+      "before its line, or shorten or drop this count, or lower --notice",
+    ),
+    (
+      "tempo 60\nnotes r:22\nmark late\ncount 8\nnotes r:2 C4\nwords go\n",
+      "",
+      "after mark late, or shorten or drop this count",
+    ),
+    ("notes C4\nwords go\n", "", "before this line"),
+  )
+  with_tool(() => {
+    write_file("a.song", source)
+    answer = run_command("pack a.song a.disc {options}")
+    expect answer.exit_code == 1
+    expect answer.stderr.ends_with(". No allowance fits the whole song: add a rest {advice}.\n")
+  })
+}
+
+test "a count that would begin before the song is refused first, in fixed words" with scenarios {
+  with_tool(() => {
+    write_file("a.song", "notes C4\nwords no\nmark m\ncount 8\nnotes r C4\nwords go\n")
+    expect run_command("pack a.song a.disc --linger 1s") == refused(
+      1,
+      "a.song:4: the count cannot fit: it would begin before the song does. No allowance fits the "
+        + "whole song: add a rest before its line, or shorten or drop this count.",
+    )
+  })
+}
+
 test "a count may begin before the run-in of a mark that's on its last beat" with scenarios {
   with_tool(() => {
     write_file("a.song", "tempo 60\nnotes r:23\nmark late\ncount 8\nnotes r:1 C4\nwords go\n")
