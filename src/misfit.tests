@@ -1,6 +1,5 @@
 import random
 import ./helpers { Lingering, Notice, made_up_song }
-import ./planner { Linger }
 
 // A song file and the options to pack it with. What's worked out from these reads the file's rows,
 // and asks the planner whether they pack.
@@ -13,6 +12,11 @@ fn Draw.attempt(self) -> Attempt {
   if each(false, true) { return cramped(@seed +% u64(each(0..20))) }
   (notice, linger) = (@notice.sectors(), @lingering.sectors())
   Attempt { rows: rows_of(@seed), settings: Settings { allowance: @allowance, notice, linger } }
+}
+
+// Tries a song that has only words, and then one with cues.
+fn rows_of(seed: u64) -> List<Text> {
+  made_up_song(seed, each(false, true)).source.lines().map(row => "{row}")
 }
 
 // A song of a few sectors to a line, in which commands often compete for the same sector.
@@ -39,16 +43,20 @@ fn cramped(seed: u64) -> Attempt {
   Attempt { rows, settings }
 }
 
+fn Attempt.tune(self) -> Song { song.parse(@rows.join("\n")) }
+
 fn Attempt.refusal(self) -> Mistake? {
-  tune = song.parse(@rows.join("\n"))
+  tune = @tune()
   _ = planner.plan(tune, @settings) catch missed { return explain(tune, @settings, missed) }
   none
 }
 
 fn Attempt.packs(self) -> Bool {
-  _ = planner.plan(song.parse(@rows.join("\n")), @settings) catch CannotFit(_) { return false }
+  _ = planner.plan(@tune(), @settings) catch CannotFit(_) { return false }
   true
 }
+
+fn is_line(row: Str) -> Bool { row.starts_with("words ") or row.starts_with("caption ") }
 
 // The line numbers of the words, captions and counts, with each count just after its own words.
 fn Attempt.numbers(self) -> List<Size> {
@@ -84,7 +92,7 @@ test "a song packs without what's named and all after it, but not without just t
 
 // The name of the words, caption or count on a line of the file, and how many tiles it takes.
 fn Attempt.describe(self, number: Size) -> (Text, Int) {
-  for line in song.parse(@rows.join("\n")).lines {
+  for line in @tune().lines {
     if line.number == number { return ("\"{line.text}\"", 4 * line.text.size) }
     if line.count() is some(count) and count.number == number {
       return ("the count for \"{line.text}\"", 2 * count.beats.size)
@@ -145,96 +153,76 @@ test "the song is only to be changed if no allowance fits it as far as what's na
   expect message.contains("No allowance fits") == (so_far.least_allowance() is none)
 }
 
-// The refusal of a song at the largest allowance, which leaves no allowance to advise.
-data Refusal { missed: CannotFit, mistake: Mistake }
-
-fn refusal(rows: [Text], notice: Notice, linger: Linger) -> Refusal? {
-  tune = song.parse(rows.join("\n"))
-  settings = Settings { allowance: sector.max_allowance, notice: notice.sectors(), linger }
-  _ = planner.plan(tune, settings) catch missed {
-    return Refusal { missed, mistake: explain(tune, settings, missed) }
-  }
-
-  none
+// The position of the `words` or `caption` row that's on this line of the file, or that the count
+// there is for.
+fn Attempt.lyrics_at(self, number: Size) -> Size {
+  if is_line(@rows[number - 1]) { number - 1 } else { @numbers()[@rank(number) - 1] - 1 }
 }
 
-// Tries a song that has only words, and then one with cues.
-fn rows_of(seed: u64) -> List<Text> {
-  made_up_song(seed, each(false, true)).source.lines().map(row => "{row}")
-}
-
-fn is_line(row: Str) -> Bool { row.starts_with("words ") or row.starts_with("caption ") }
-
-// The nearest `mark`, `words` or `caption` above the line that's named. This reads the file, and
-// knows no times.
-fn landmark(rows: [Text], mistake: Mistake) -> Size? {
-  rows[..mistake.line_number - 1].find_last_where(row => row.starts_with("mark ") or is_line(row))
+// The nearest `mark`, `words` or `caption` above those lyrics. This knows no times.
+fn Attempt.landmark(self, number: Size) -> Size? {
+  @rows[..@lyrics_at(number)].find_last_where(row => row.starts_with("mark ") or is_line(row))
 }
 
 // Whether the caption on this line of the file has notes that last under a second.
-fn is_short(rows: [Text], number: Size) -> Bool {
-  lines = song.parse(rows.join("\n")).lines
-  lines.any(line => line.number == number and line.end() - line.start() < 50)
+fn Attempt.is_short(self, number: Size) -> Bool {
+  @tune().lines.any(line => line.number == number and line.end() - line.start() < 50)
 }
 
-test "the advice suits the row that's named, and puts a rest after any mark since the line before" (
-  seed: u64,
-  notice: Notice,
-  lingering: Lingering,
+test "the advice suits the row that's named, and offers less notice or lingering only if it helps" (
+  draw: Draw,
 ) {
-  (rows, linger) = (rows_of(seed), lingering.sectors())
-  mistake = refusal(rows, notice, linger)?.mistake else return
-  place = if landmark(rows, mistake) is some(at) and rows[at].starts_with("mark ") {
-    "after {rows[at]}"
-  } else {
-    "before this line"
-  }
+  drawn = draw.attempt()
+  attempt = drawn.at_allowance(each(drawn.settings.allowance, 8))
+  Mistake { line_number, message } = attempt.refusal() else return
+  unlingering = Attempt { ..attempt, settings: Settings { ..attempt.settings, linger: 0 } }
+  blame = if unlingering.packs() { " It would fit without --linger." } else { "" }
+  expect message.ends_with(" It would fit without --linger.") == unlingering.packs()
 
-  advice = match rows[mistake.line_number - 1].cut(' ').0 {
-    "words" => "add a rest {place}, or lower --notice"
-    "count" => "shorten or drop this count, or lower --notice"
-    "caption" if is_short(rows, mistake.line_number) => "give this caption more time"
+  var so_far = attempt.keeping(attempt.rank(line_number) + 1)
+  if so_far.least_allowance() is not none { return }
+  so_far.settings.notice = 1
+  lower = if so_far.least_allowance() is none { "" } else { ", or lower --notice" }
+  mark = attempt.landmark(line_number).map(at => attempt.rows[at].strip_prefix("mark ")) else none
+  after = mark.map(name => "after mark {name}")
+  advice = match attempt.rows[line_number - 1].cut(' ').0 {
+    "words" => "add a rest {after else "before this line"}{lower}"
+    "count" => "add a rest {after else "before its line"}, or shorten or drop this count{lower}"
+    "caption" if attempt.is_short(line_number) => "give this caption more time"
     "caption" => "add a line of rests before this caption's notes"
     else => panic("the wrong row is named")
   }
 
-  blame = if refusal(rows, notice, linger: 0) is none {
-    " It would fit without --linger."
-  } else {
-    ""
-  }
-
-  expect mistake.message.ends_with(". No allowance fits the whole song: {advice}.{blame}")
-}
-
-test "a long rest gives a line time to be drawn, anywhere that the advice allows it" (
-  seed: u64,
-  notice: Notice,
-  lingering: Lingering,
-) {
-  (rows, linger) = (rows_of(seed), lingering.sectors())
-  refused = refusal(rows, notice, linger) else return
-  if not rows[refused.mistake.line_number - 1].starts_with("words ") { return }
-  notes_at = refused.mistake.line_number - 2
-  named_mark = rows.find_where(row => refused.mistake.message.contains("after {row},"))
-  line_before = rows[..notes_at].find_last_where(row => is_line(row))
-  for at in (named_mark else line_before else 0) + 1..=notes_at {
-    var rested = copy rows
-    rested.insert(at, "notes r:1000")
-    job = refusal(rested, notice, linger)?.missed.job else continue
-    expect job.line_index != refused.missed.job.line_index or job.task is not :draw | :show(_)
-  }
+  expect message.ends_with(". No allowance fits the whole song: {advice}.{blame}")
 }
 
 // This is longer than any notice or lingering that's drawn, and is a whole number of sectors at the
 // tempos that notes have.
 const long_rest = "r:1050"
 
+test "words or a count fit after a long rest, anywhere that the advice allows it" (draw: Draw) {
+  attempt = draw.attempt().at_allowance(8)
+  Mistake { line_number, message } = attempt.refusal() else return
+  if attempt.rows[line_number - 1].starts_with("caption ") { return }
+  expect message.contains(": add a rest ")
+
+  notes_at = attempt.lyrics_at(line_number) - 1
+  named_mark = attempt.rows.find_where(row => {
+    message.contains("after {row},") or message.contains("after {row}.")
+  })
+
+  line_before = attempt.rows[..notes_at].find_last_where(row => is_line(row))
+  for at in (named_mark else line_before else 0) + 1..=notes_at {
+    var rested = attempt.keeping(attempt.rank(line_number) + 1)
+    rested.rows.insert(at, "notes {long_rest}")
+    expect rested.packs()
+  }
+}
+
 test "a caption fits once its advice is followed, though a short one may need both kinds" (
   draw: Draw,
 ) {
-  var attempt = draw.attempt()
-  attempt.settings.allowance = sector.max_allowance
+  var attempt = draw.attempt().at_allowance(8)
   var mistake = attempt.refusal() else return
   (number, named) = (mistake.line_number, attempt.rank(mistake.line_number))
   if not attempt.rows[number - 1].starts_with("caption ") { return }
