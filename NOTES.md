@@ -41,11 +41,12 @@
 - A count's dots appear together, with the usual notice before their first beat. They stay hidden until 2 seconds before it, unless the notice is longer. They may appear before their line does.
 - Dots can't be drawn until the line four before theirs is finished and has lingered, nor before the run-in of any mark that's in an earlier sector than their last beat.
 - A dot costs two tile commands and a color command to put it out, and showing a count's dots costs one more.
-- A count that would begin before the song is refused as the file is read, like a line that's too wide.
+- A count that would begin before the song is refused as the file is read, like a line that's too wide, so rule 14 doesn't cover it. It's always told just to add a rest before its line, or to shorten or drop the count.
 - Words, captions and counts are taken in the file's order, but each count just after its own words. A refusal names the first that doesn't fit together with those before it, keeping all notes and marks. If it's an earlier one that then misses its deadline, the reason says which one is crowded out.
 - A refusal gives the smallest allowance that fits the whole song with the same `--linger`, if there is one. If the song would fit at the allowance asked for with no lingering, the message ends by saying so.
 - If no allowance fits the whole song, but one fits it as far as what's named, the refusal gives the smallest such allowance, and the line that `--allowance 8` would name.
-- If none fits it even that far, the advice for a count is to shorten or drop it, and for a caption to add a line of rests before its notes, or to give it more time if they last under a second, in whole sectors. For words, it's to add a rest. That's to go after the last mark between the named line and the words or caption before it (or the song's start), or with no mark there, before the line.
+- If none fits it even that far, a caption is told to add a line of rests before its notes, or to take more time if they last under a second, in whole sectors. Words and counts are told to add a rest, and a count may also be shortened or dropped. The rest is to go after the last mark between the line and the words or caption before it (or the song's start), or with no mark there, before the line.
+- That advice for words or a count ends with ", or lower --notice" only if a notice of one frame would fit the song as far as them, at some allowance and with the same `--linger`.
 - `--show-hidden` shows memory that a viewer never sees, so rule 3 doesn't cover it.
 - Damage is whatever a CRC-32 or an impossible value gives away. `play` stops at it and records nothing, but doesn't read or check sectors before its run-in. `info` checks them all.
 - A sector is damaged if it's from a different pack than the table of contents, whether they differ in words, sound, timing, marks or options. It's named as having a wrong checksum. A mix whose size is wrong, or whose table is part of one and part of another, is refused for that, and no sector is named.

@@ -201,8 +201,8 @@ test "a count that cannot fit is named, with an allowance or with advice" with s
       "tempo 60\nnotes r:22\nmark late\ncount 8\nnotes r:2 C4\nwords go\n",
       "",
       `a.song:4: the count for "go" cannot fit: it begins at 0:16.00 and can't be drawn until `
-        + "0:18.00, which is too little notice. No allowance fits the whole song: shorten or drop "
-        + "this count, or lower --notice.",
+        + "0:18.00, which is too little notice. No allowance fits the whole song: add a rest after "
+        + "mark late, or shorten or drop this count.",
     ),
   )
   with_tool(() => {
@@ -325,8 +325,8 @@ test "a song that's refused only for lingering is told so" with scenarios {
       "count 1\nnotes C4\nwords e\n",
       "2s",
       `a.song:11: the count for "e" cannot fit: it begins at 0:07.00 and can't be drawn until `
-        + "0:06.98, which is too little notice. No allowance fits the whole song: shorten or drop "
-        + "this count, or lower --notice.",
+        + "0:06.98, which is too little notice. No allowance fits the whole song: add a rest before "
+        + "its line, or shorten or drop this count, or lower --notice.",
     ),
     (
       "notes r:2\ncaption e\n",

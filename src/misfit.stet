@@ -1,7 +1,8 @@
 // Tells a song's author why a line or a count cannot fit, and what would help.
+import ./contents { Mark }
 import ./planner { CannotFit, Job, Settings, Task }
 import ./sector { Allowance, max_allowance }
-import ./song { Count, Item, Mistake, Song, count_advice }
+import ./song { Count, Item, Mistake, Song }
 import ./timeline { time_text }
 
 pub fn explain(song: Song, settings: Settings, refusal: CannotFit) -> Mistake {
@@ -98,29 +99,37 @@ fn advice(song: Song, settings: Settings, item: Item) -> Text {
     hopeless = first_misfit(song, widest, refusal).item
     "This would fit with --allowance {smallest_allowance(so_far, settings)}, but no allowance fits "
       + "line {number_of(song, hopeless)}"
-  } else if item.is_count {
-    "{count_advice}"
   } else {
-    "No allowance fits the whole song: {remedy(song, item)}"
+    "No allowance fits the whole song: {remedy(so_far, widest, item)}"
   }
 }
 
-// How to change the song, for words or a caption that no allowance fits.
-fn remedy(song: Song, item: Item) -> Text {
-  if song.lines[item.line_index].kind is :caption(start, end) {
+// How to change a song whose last item doesn't fit, even at the largest allowance.
+fn remedy(so_far: Song, widest: Settings, item: Item) -> Text {
+  if so_far.lines[item.line_index].kind is :caption(start, end) {
     if end - start < planner.caption_time { return "give this caption more time" }
     return "add a line of rests before this caption's notes"
   }
 
-  "add a rest {place_for_rest(song, item.line_index)}, or lower --notice"
+  after_mark = mark_before(so_far, item.line_index).map(mark => "after mark {mark.name}")
+  change = if item.is_count {
+    "add a rest {after_mark else "before its line"}, or shorten or drop this count"
+  } else {
+    "add a rest {after_mark else "before this line"}"
+  }
+
+  if fits(so_far, Settings { ..widest, notice: 1 }) {
+    "{change}, or lower --notice"
+  } else {
+    change
+  }
 }
 
 // A line can't be drawn before the run-in of the last mark above it, and a rest before that mark
 // would move both. A mark above the line before is no matter, since the rest goes below that line.
-fn place_for_rest(song: Song, index: Size) -> Text {
+fn mark_before(song: Song, index: Size) -> read Mark? {
   (from, to) = (song.lines.get(index - 1)?.end() else 0, song.lines[index].start())
-  mark = song.marks.last_where(mark => from <= mark.start <= to) else return "before this line"
-  "after mark {mark.name}"
+  song.marks.last_where(mark => from <= mark.start <= to)
 }
 
 fn action(task: Task, pronoun: Str) -> Text {

@@ -24,9 +24,6 @@ pub data Count { number: Size, beats: List<Size> }
 pub fn Count.first_beat(self) -> Size { @beats[0] }
 pub fn Count.last_beat(self) -> Size { @beats[@beats.size - 1] }
 
-pub const count_advice =
-  "No allowance fits the whole song: shorten or drop this count, or lower --notice"
-
 // Words are sung. A caption is only shown, for notes and rests that last the sectors `start..end`.
 pub type Kind = words(syllables: List<Syllable>, count: Count?) | caption(start: Size, end: Size)
 
@@ -274,7 +271,8 @@ fn set_to_beats(count: PendingCount, tune: Melody, first_note: Note) -> Count {
 
     beat = tune.beats_before(first_note, u8(left)) else fail Mistake {
       line_number: count.number,
-      message: "the count cannot fit: it would begin before the song does. {count_advice}.",
+      message: "the count cannot fit: it would begin before the song does. No allowance fits the "
+        + "whole song: add a rest before its line, or shorten or drop this count.",
     }
 
     proof melody.beats_are_in_order(tune, first_note, u8(left), u8(left + 1))

@@ -170,7 +170,7 @@ test "a count needs words of its own, and beats before them" {
     (
       "count 8\nnotes r:799/100 C4\nwords go",
       "1: the count cannot fit: it would begin before the song does. No allowance fits the whole "
-        + "song: shorten or drop this count, or lower --notice.",
+        + "song: add a rest before its line, or shorten or drop this count.",
     ),
   )
   expect mistake(source) == expected
