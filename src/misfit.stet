@@ -23,9 +23,22 @@ data Misfit { item: Item, missed: CannotFit }
 // `refusal` is the whole song's first miss. The answer is nearly always within a few items of that
 // job's, and each try takes a pass over the song, so this binary search starts there and fans out.
 fn first_misfit(song: Song, settings: Settings, refusal: CannotFit) -> Misfit {
+  // The song is refused as far as that item, and fits as far as the one before.
+  claim planner.first_miss(song.as_far_as(result.item), settings) == result.missed
+  claim any at, item in song.items() {
+    item == result.item and (at == 0 or fits(song.as_far_as(song.items()[at - 1]), settings))
+  }
+
   items = song.items()
   var fitting = 0, refused = items.size, found: Misfit? = none, reach = 0
   while fitting < refused {
+    invariant fitting == 0 or fits(song.as_far_as(items[fitting - 1]), settings)
+    invariant if found is some(misfit) {
+      refused < items.size
+        and misfit.item == items[refused]
+        and planner.first_miss(song.as_far_as(misfit.item), settings) == misfit.missed
+    }
+
     suspect = owner_of((found?.missed else refusal).job)
     near = items.find(suspect) else panic("the job isn't one of the song's")
     at = ((fitting + refused) / 2).clamp(near - reach, near + reach).clamp(fitting, refused - 1)
