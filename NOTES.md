@@ -1,7 +1,7 @@
 # Notes
 
 ## Open questions
-- Should a line linger past a mark? It doesn't, so one that ends right at a mark gains a frame at most. A player that restarts there may never have received the line, and rule 3 outranks `--linger`. To linger on, the line would have to be sent during the mark's run-in, usually for a second time, which would get more songs refused.
+None.
 
 ## Rules that must always hold
 1. Every syllable is fully drawn and in view before its highlight begins. Otherwise no disc is made, and I'm told which line cannot fit.
@@ -31,7 +31,7 @@
 - A drawn line stays hidden until it's at most two lines and six seconds away, unless `--notice` asks for more. That never gets a song refused. If the song can't afford it, all of its lines and counts may be shown sooner, by the least time that makes it fit. Its captions never are.
 - A line is hidden once its last note has ended and it has lingered, or within half a second if the side channel is busy, and always by the next mark. If the disc ends while it lingers, it stays in view.
 - A line of words lingers for `--linger`, in its place and in the colors that it ended with. Captions and dots don't linger.
-- A line that lingers as far as a mark is hidden in the mark's own sector. In a song that needs a head start, for that or any other reason, it may go one sector sooner, as a line that ends at the mark does.
+- A line that lingers as far as a mark is hidden in the mark's own sector. In a song that needs a head start, for that or any other reason, it may go one sector sooner, as a line that ends at the mark does. That goes for all of the lines that linger to one mark, even if it gets the song refused.
 - The sweep across a held syllable never gets a song refused. If the song can't afford a smooth one, all of its sweeps use only leftover room, and may jump or be left out.
 - `--notice` and `--linger` are rounded up to whole sectors.
 - A caption is in view within 2 seconds of its notes' start and at least 1 second before their end, whatever `--notice` says, and never before they start. Rests count as its notes.
