@@ -183,6 +183,24 @@ test "a caption and a count cost the commands that they should" with scenarios {
   })
 }
 
+const merry_go = "tempo 3000\nnotes r:100\nmark go\nnotes C4 C4 | C4 C4 C4\nwords mer-ry--go _ on\n"
+
+test "a hyphen that's shown costs four tiles, and a hold costs none" with scenarios {
+  with_tool(() => {
+    write_file("a.song", merry_go)
+    expect run_command("pack a.song a.disc") == CommandResult {}
+    expect run_command("info a.disc").stdout.lines() == [
+      "length     0:03.10 (155 sectors)",
+      "allowance  2",
+      "commands   44 tile and 7 color, in 310 slots",
+      "load       0 in 126 sectors",
+      "load       1 in 7 sectors",
+      "load       2 in 22 sectors",
+      "mark       0:02.00 go",
+    ]
+  })
+}
+
 test "a count that cannot fit is named, with an allowance or with advice" with scenarios {
   (source, options, message) = each(
     (
@@ -203,6 +221,19 @@ test "a count that cannot fit is named, with an allowance or with advice" with s
       `a.song:4: the count for "go" cannot fit: it begins at 0:16.00 and can't be drawn until `
         + "0:18.00, which is too little notice. No allowance fits the whole song: add a rest after "
         + "mark late, or shorten or drop this count.",
+    ),
+    (
+      "count 2\nnotes r:3 C4\nwords go\n",
+      "--notice 1s",
+      `a.song:1: the count for "go" cannot fit: it begins at 0:00.50 and can't be drawn until `
+        + "0:00.00, which is too little notice. No allowance fits the whole song: add a rest before "
+        + "its line, or shorten or drop this count, or lower --notice.",
+    ),
+    (
+      "count 5\nnotes r:4 C4\nwords go\n",
+      "",
+      "a.song:1: the count cannot fit: it would begin before the song does. No allowance fits the "
+        + "whole song: add a rest before its line, or shorten or drop this count.",
     ),
   )
   with_tool(() => {
@@ -273,6 +304,32 @@ test "a line lingers, rounded up to whole sectors, and a caption doesn't" with s
       "0:01.10 color 41,4 to 42,5 sung",
       "0:01.30 color 41,1 to 42,2 hidden",
       "0:02.58 color 41,4 to 42,5 hidden",
+    ]
+  })
+}
+
+test "a count's dots don't linger, and its line does until the mark" with scenarios {
+  with_tool(() => {
+    write_file(
+      "a.song",
+      "tempo 60\ncount 2\nnotes r:4\ntempo 3000\nnotes C4\nwords a\nnotes r:9\nmark m\nnotes r:50\n",
+    )
+    expect run_command("pack a.song a.disc --linger 1s") == CommandResult {}
+    expect run_command("info a.disc --commands").stdout.lines() == [
+      "0:00.00 tile 41,0 030e3cf3cf38c00",
+      "0:00.00 tile 42,0 0031cf3cf3c70c0",
+      "0:00.02 tile 43,0 030e3cf3cf38c00",
+      "0:00.02 tile 44,0 0031cf3cf3c70c0",
+      "0:00.04 color 41,0 to 44,0 waiting",
+      "0:00.04 tile 41,1 e00038e00000000",
+      "0:00.06 tile 41,2 000000038f061bc",
+      "0:00.06 tile 42,1 7d860f1c0000000",
+      "0:00.08 tile 42,2 00000000f7d861f",
+      "0:00.08 color 41,1 to 42,2 waiting",
+      "0:02.00 color 43,0 to 44,0 hidden",
+      "0:03.00 color 41,0 to 42,0 hidden",
+      "0:04.00 color 41,1 to 42,2 singing",
+      "0:04.20 color 41,1 to 42,2 hidden",
     ]
   })
 }
@@ -436,6 +493,18 @@ test "a song isn't written over, though an old disc is" with scenarios {
     expect run_command("play old.disc --audio a.song")
       == refused(2, "a.song isn't a WAV file, so it won't be written over")
     expect bytes_of("a.song") == one.bytes and bytes_of("b.song") == two.bytes
+  })
+}
+
+test "no sound is saved if the mark or the pictures' file is refused" with scenarios {
+  with_tool(() => {
+    write_file("a.song", merry_go)
+    expect run_command("pack a.song a.disc") == CommandResult {}
+    expect run_command("play a.disc --audio a.wav --from coda")
+      == refused(2, "the disc has no mark named coda")
+    expect run_command("play a.disc --audio a.wav --video a.song")
+      == refused(2, "a.song isn't a GIF file, so it won't be written over")
+    expect read_file_bytes("a.wav") is none and bytes_of("a.song") == merry_go.bytes
   })
 }
 
