@@ -5,8 +5,10 @@ import ./screen { Command }
 import ./sector { Allowance }
 import ./timeline { SectorCount }
 
-// The sectors from `release` to `deadline`, including both. It's empty if the deadline comes first.
+// The sectors from `release` to `deadline`, including both.
 pub data Window { release: Size, deadline: Int }
+
+pub fn Window.is_empty(self) -> Bool { @deadline < @release }
 
 pub type Channel { pub readonly allowance: Allowance, pub readonly sectors: List<List<Command>> }
   // No sector has more commands than its allowance.

@@ -25,10 +25,10 @@ pub proof fn a_lone_job_fits(song: Song, job: Job, slots: List<Size>) {
 
 // A letter takes four tiles and a dot takes two, and any other job is one command.
 spec fn command_count(song: Song, job: Job) -> Int {
-  if job.task is :draw and song.lines.get(job.line_index) is some(line) {
-    4 * line.text.size
-  } else if job.task is :draw_dots(dots) {
+  if job.task is :draw and job.item.kind is :count(dots) {
     2 * dots
+  } else if job.task is :draw and song.lines.get(job.item.line_index) is some(line) {
+    4 * line.text.size
   } else {
     1
   }

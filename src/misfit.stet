@@ -7,13 +7,14 @@ import ./timeline { time_text }
 
 pub fn explain(song: Song, settings: Settings, refusal: CannotFit) -> Mistake {
   Misfit { item, missed } = first_misfit(song, settings, refusal)
-  var message = "{name_of(song, item)} cannot fit: {reason(song, item, missed)}."
+  subject = Subject(song, item)
+  var message = "{subject.name} cannot fit: {reason(song, item, missed)}."
   message.add(" {advice(song, settings, item)}.")
   if settings.linger > 0 and fits(song, Settings { ..settings, linger: 0 }) {
     message.add(" It would fit without --linger.")
   }
 
-  Mistake { line_number: number_of(song, item), message }
+  Mistake { line_number: subject.number, message }
 }
 
 // The first item that doesn't fit together with those before it, and the job that then misses its
@@ -39,7 +40,7 @@ fn first_misfit(song: Song, settings: Settings, refusal: CannotFit) -> Misfit {
         and planner.first_miss(song.as_far_as(misfit.item), settings) == misfit.missed
     }
 
-    suspect = owner_of((found?.missed else refusal).job)
+    suspect = (found?.missed else refusal).job.item
     near = items.find(suspect) else panic("the job isn't one of the song's")
     at = ((fitting + refused) / 2).clamp(near - reach, near + reach).clamp(fitting, refused - 1)
     reach = min(2 * reach + 1, items.size)
@@ -52,47 +53,47 @@ fn first_misfit(song: Song, settings: Settings, refusal: CannotFit) -> Misfit {
   found else panic("the song fits")
 }
 
-fn owner_of(job: Job) -> Item {
-  is_count = match job.task {
-    :draw | :show(_) | :highlight(_) | :hide => false
-    :draw_dots(_) | :show_dots(_) | :put_out(_) => true
+// What a refusal calls an item, its line's number in the song file, and the sector in which it
+// starts.
+data Subject { name: Text, number: Size, start: Size }
+
+fn Subject.new(song: Song, item: Item) -> Subject {
+  line = song.lines[item.line_index]
+  quoted = "\"{line.text}\""
+  match item.kind {
+    :words | :caption => Subject { name: quoted, number: line.number, start: line.start() }
+    :count(_) => {
+      count = line.count() else panic("the item isn't one of the song's")
+      Subject { name: "the count for {quoted}", number: count.number, start: count.first_beat() }
+    }
   }
-
-  Item { line_index: job.line_index, is_count }
-}
-
-fn count_of(song: Song, item: Item) -> Count? {
-  if item.is_count { song.lines[item.line_index].count() } else { none }
-}
-
-fn name_of(song: Song, item: Item) -> Text {
-  text = song.lines[item.line_index].text
-  if item.is_count { "the count for \"{text}\"" } else { "\"{text}\"" }
-}
-
-fn number_of(song: Song, item: Item) -> Size {
-  count_of(song, item)?.number else song.lines[item.line_index].number
 }
 
 fn reason(song: Song, item: Item, missed: CannotFit) -> Text {
-  (line, owner, window) = (song.lines[item.line_index], owner_of(missed.job), missed.job.window)
-  from = time_text(window.release)
-  if line.kind is :caption(start, end) and end - start < planner.caption_time {
-    "it has to be in view for a second, and its notes last {time_text(end - start)}"
-  } else if owner != item {
-    "it crowds out {name_of(song, owner)} on line {number_of(song, owner)}, since "
-      + shortfall(missed, "that")
-  } else if line.kind is :caption(_, _) and window.deadline < window.release {
-    "it has to be in view by {time_text(window.deadline)} and can't be drawn until {from}"
-  } else if window.deadline < window.release {
-    timing = match count_of(song, item) {
-      some(count) => "it begins at {time_text(count.first_beat())}"
-      none => "it's sung at {time_text(line.start())}"
-    }
+  if song.lines[item.line_index].kind is :caption(start, end)
+      and end - start < planner.caption_time {
+    return "it has to be in view for a second, and its notes last {time_text(end - start)}"
+  }
 
-    "{timing} and can't be drawn until {from}, which is too little notice"
+  if missed.job.item != item {
+    earlier = Subject(song, missed.job.item)
+    return "it crowds out {earlier.name} on line {earlier.number}, since {shortfall(missed, "that")}"
+  }
+
+  if missed.job.window.is_empty() {
+    due_too_soon(song, missed.job)
   } else {
     shortfall(missed, "it")
+  }
+}
+
+fn due_too_soon(song: Song, job: Job) -> Text {
+  start = time_text(Subject(song, job.item).start)
+  wait = "can't be drawn until {time_text(job.window.release)}"
+  match job.item.kind {
+    :words => "it's sung at {start} and {wait}, which is too little notice"
+    :count(_) => "it begins at {start} and {wait}, which is too little notice"
+    :caption => "it has to be in view by {time_text(job.window.deadline)} and {wait}"
   }
 }
 
@@ -111,7 +112,7 @@ fn advice(song: Song, settings: Settings, item: Item) -> Text {
   if fits(so_far, widest) {
     hopeless = first_misfit(song, widest, refusal).item
     "This would fit with --allowance {smallest_allowance(so_far, settings)}, but no allowance fits "
-      + "line {number_of(song, hopeless)}"
+      + "line {Subject(song, hopeless).number}"
   } else {
     "No allowance fits the whole song: {remedy(so_far, widest, item)}"
   }
@@ -125,7 +126,7 @@ fn remedy(so_far: Song, widest: Settings, item: Item) -> Text {
   }
 
   after_mark = mark_before(so_far, item.line_index).map(mark => "after mark {mark.name}")
-  change = if item.is_count {
+  change = if item.kind is :count(_) {
     "add a rest {after_mark else "before its line"}, or shorten or drop this count"
   } else {
     "add a rest {after_mark else "before this line"}"
@@ -147,8 +148,8 @@ fn mark_before(song: Song, index: Size) -> read Mark? {
 
 fn action(task: Task, pronoun: Str) -> Text {
   match task {
-    :draw | :draw_dots(_) => "drawing {pronoun}"
-    :show(_) | :show_dots(_) => "showing {pronoun}"
+    :draw => "drawing {pronoun}"
+    :show(_) => "showing {pronoun}"
     :put_out(_) => "putting out a dot"
     :highlight(_) => "highlighting {pronoun}"
     :hide => "hiding {pronoun}"

@@ -21,7 +21,7 @@ import ./promises
 import ./rehearsal
 import ./screen { Area, Command, Ink }
 import ./sector { Allowance }
-import ./song { Count, DotCount, Line, Song, Syllable }
+import ./song { Count, DotCount, Item, Line, Song, count_item, line_item }
 import ./timeline { SectorCount, sectors_per_second }
 
 // Unless its notice is longer, a line waits hidden until it's this near, in lines and in time. A
@@ -46,24 +46,16 @@ pub type Linger = Int where 0 <= it <= 10 * sectors_per_second
 // how many a line of words stays in view once it's finished.
 pub data Settings { allowance: Allowance, notice: SectorCount, linger: Linger = 0 }
 
-// `put_out` names its dot by counting from the left, and from 1.
-pub type Task =
-  | draw
-  | show(Ink)
-  | highlight(Syllable)
-  | hide
-  | draw_dots(DotCount)
-  | show_dots(DotCount)
-  | put_out(DotCount)
+// `highlight` has its syllable's index in the line. `put_out` names its dot by counting from the
+// left, and from 1.
+pub type Task = draw | show(Ink) | highlight(Size) | hide | put_out(DotCount)
 
-pub data Job { line_index: Size, task: Task, window: Window }
+pub data Job { item: Item, task: Task, window: Window }
 
 spec fn belongs_to(job: Job, song: Song) -> Bool {
-  job.line_index < song.lines.size
+  job.item.line_index < song.lines.size
     and job.window.deadline < song.sector_count
-    and if job.task is :highlight(syllable) {
-      syllable.after <= song.lines[job.line_index].text.size
-    }
+    and if job.task is :highlight(at) { at < song.lines[job.item.line_index].syllables().size }
 }
 
 // The first job that missed its deadline, and how many commands it needed and found room for.
@@ -170,7 +162,7 @@ fn send_jobs(edit channel: Channel, song: Song, jobs: [Job]) {
       wastes_no_room(channel, song, jobs[..at], jobs[at], 0)
     }
 
-    commands = commands_for(job.task, layout.place(song, job.line_index))
+    commands = commands_for(song, job)
     for sent, command in commands {
       invariant if was_unused { wastes_no_room(channel, song, jobs[..at], job, sent) }
 
@@ -232,16 +224,17 @@ fn jobs_by_deadline(song: Song, settings: Settings, head_start: Size) -> List<Jo
       jobs.extend(count_jobs(song, line_index, count, row_free, settings.notice, head_start))
     }
 
+    item = line_item(line_index, line)
     drawing = draw_window(song, line, row_free, settings.notice)
     showing = show_window(song, line_index, drawing, head_start)
-    jobs.push(Job { line_index, task: :draw, window: drawing })
-    jobs.push(Job { line_index, task: :show(first_ink(line)), window: showing })
-    for syllable in line.syllables() {
-      jobs.push(Job { line_index, task: :highlight(syllable), window: exactly(syllable.start) })
+    jobs.push(Job { item, task: :draw, window: drawing })
+    jobs.push(Job { item, task: :show(first_ink(line)), window: showing })
+    for at, syllable in line.syllables() {
+      jobs.push(Job { item, task: :highlight(at), window: exactly(syllable.start) })
     }
 
     if hide_window(song, line_index, settings, head_start) is some(hiding) {
-      jobs.push(Job { line_index, task: :hide, window: hiding })
+      jobs.push(Job { item, task: :hide, window: hiding })
     }
   }
 
@@ -264,14 +257,14 @@ fn count_jobs(
   release = first_drawable(song, row_free, last_restart: count.last_beat() - 1)
   drawing = Window { release, deadline: count.first_beat() - notice }
   showing = preview_window(drawing, count.first_beat() - count_preview_time, head_start)
-  dots = count.beats.size
+  (item, dots) = (count_item(line_index, count), count.beats.size)
   var jobs: List<Job> = [
-    Job { line_index, task: :draw_dots(dots), window: drawing },
-    Job { line_index, task: :show_dots(dots), window: showing },
+    Job { item, task: :draw, window: drawing },
+    Job { item, task: :show(:waiting), window: showing },
   ]
 
   for at, beat in count.beats {
-    jobs.push(Job { line_index, task: :put_out(dots - at), window: exactly(beat) })
+    jobs.push(Job { item, task: :put_out(dots - at), window: exactly(beat) })
   }
 
   jobs
@@ -388,17 +381,19 @@ fn finish(line: Line) -> Size {
   max(last.end - 1, last.start + 1)
 }
 
-fn commands_for(task: Task, place: Place) -> List<Command> {
-  proved require if task is :highlight(syllable) { syllable.after <= place.text.size }
+fn commands_for(song: Song, job: Job) -> List<Command> {
+  proved require belongs_to(job, song)
 
-  match task {
-    :draw => tile_commands(place)
-    :show(ink) => [:color(place.area, ink)]
-    :highlight(syllable) => [:color(place.area_of(syllable), :singing)]
-    :hide => [:color(place.area, :hidden)]
-    :draw_dots(dots) => dot_commands(place, dots)
-    :show_dots(dots) => [:color(place.area_of_dots(0, dots), :waiting)]
-    :put_out(dot) => [:color(place.area_of_dots(dot - 1, dot), :hidden)]
+  line = song.lines[job.item.line_index]
+  place = layout.place(song, job.item.line_index)
+  match (job.task, job.item.kind) {
+    (:draw, :words | :caption) => tile_commands(place)
+    (:draw, :count(dots)) => dot_commands(place, dots)
+    (:show(ink), :words | :caption) => [:color(place.area, ink)]
+    (:show(ink), :count(dots)) => [:color(place.area_of_dots(0, dots), ink)]
+    (:highlight(at), _) => [:color(place.area_of(line.syllables()[at]), :singing)]
+    (:hide, _) => [:color(place.area, :hidden)]
+    (:put_out(dot), _) => [:color(place.area_of_dots(dot - 1, dot), :hidden)]
   }
 }
 

@@ -151,48 +151,52 @@ fn jobs_by_the_rules(tune: Song, notice: Int, linger: Int, head_start: Int) -> L
       if other == line_index + 4 { gone = min(gone, max(dues[other], lingered)) }
     }
 
-    var tasks = count_by_the_rules(tune, line, drawable, notice, head_start)
+    jobs.extend(count_by_the_rules(tune, line_index, drawable, notice, head_start))
     for mark in tune.marks {
       if mark.start <= start { drawable = max(drawable, mark.start - 200) }
       if mark.start > start { gone = min(gone, mark.start) }
     }
 
-    tasks.push((:draw, drawable, in_view))
+    var tasks: List<(Task, Int, Int)> = [(:draw, drawable, in_view)]
     if line.kind is :caption(_, _) {
       tasks.push((:show(:sung), max(drawable, start), in_view))
     } else {
       tasks.push((:show(:waiting), max(drawable, min(near, in_view) - head_start), in_view))
     }
 
-    for sung in line.syllables() { tasks.push((:highlight(sung), sung.start, sung.start)) }
+    for at, sung in line.syllables() { tasks.push((:highlight(at), sung.start, sung.start)) }
     if lingered < tune.sector_count { tasks.push((:hide, lingered, gone)) }
-    for (task, release, deadline) in tasks {
-      jobs.push(Job { line_index, task, window: Window { release, deadline } })
-    }
+    kind: song.ItemKind = if line.kind is :caption(_, _) { :caption } else { :words }
+    jobs.extend(jobs_of(Item { line_index, kind }, tasks))
   }
 
   jobs.sorted_by(job => job.window.deadline)
 }
 
-// The tasks of a line's count, each with its first and last sector. Its row is free from `free`.
+// The jobs of a line's count. Its row is free from `free`.
 fn count_by_the_rules(
   tune: Song,
-  line: Line,
+  line_index: Size,
   free: Int,
   notice: Int,
   head_start: Int,
-) -> List<(Task, Int, Int)> {
-  beats = line.count()?.beats else return []
+) -> List<Job> {
+  beats = tune.lines[line_index].count()?.beats else return []
   var drawable = free
   for mark in tune.marks {
     if beats.any(beat => mark.start < beat) { drawable = max(drawable, mark.start - 200) }
   }
 
   near = beats[0] - max(100, notice) - head_start
-  var tasks: List<(Task, Int, Int)> = [(:draw_dots(beats.size), drawable, beats[0] - notice)]
-  tasks.push((:show_dots(beats.size), max(drawable, near), beats[0] - notice))
+  var tasks: List<(Task, Int, Int)> = [(:draw, drawable, beats[0] - notice)]
+  tasks.push((:show(:waiting), max(drawable, near), beats[0] - notice))
   for at, beat in beats { tasks.push((:put_out(beats.size - at), beat, beat)) }
-  tasks
+  jobs_of(Item { line_index, kind: :count(beats.size) }, tasks)
+}
+
+// Each task comes with its first and last sector.
+fn jobs_of(item: Item, tasks: [(Task, Int, Int)]) -> List<Job> {
+  tasks.map(((task, release, deadline)) => Job { item, task, window: Window { release, deadline } })
 }
 
 test "each job may use every sector that the rules allow it, and no other" (
@@ -214,8 +218,9 @@ fn fit_in_some_order(tune: Song, jobs: [Job], allowance: Int) -> Bool {
     (from, to) = (first.window.release, last.window.deadline)
     demand = jobs.sum(job => {
       if job.window.release < from or job.window.deadline > to { return 0 }
-      if job.task is :draw_dots(dots) { return 2 * dots }
-      if job.task is :draw { 4 * tune.lines[job.line_index].text.size } else { 1 }
+      if job.task is not :draw { return 1 }
+      if job.item.kind is :count(dots) { return 2 * dots }
+      4 * tune.lines[job.item.line_index].text.size
     })
 
     demand <= max(to - from + 1, 0) * allowance
@@ -271,7 +276,7 @@ test "any Song is planned or refused, and never makes the planner panic" (
   settings: Settings,
 ) {
   channel = plan(tune, settings) catch missed {
-    expect missed.job.line_index < tune.lines.size and missed.room < missed.needed
+    expect missed.job.item.line_index < tune.lines.size and missed.room < missed.needed
     return
   }
 
@@ -282,7 +287,7 @@ test "any Song is planned or refused, and never makes the planner panic" (
 fn misfit(source: Str, allowance: Allowance, notice: SectorCount = 1, linger: Linger = 0) -> Text? {
   tune = song.parse("tempo 3000\n{source}")
   _ = plan(tune, Settings { allowance, notice, linger }) catch e {
-    return tune.lines[e.job.line_index].text
+    return tune.lines[e.job.item.line_index].text
   }
 
   none

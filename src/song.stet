@@ -89,8 +89,21 @@ pub type Song {
   claim every line in @lines { line.end() + melody.run_out <= @sector_count }
   claim every mark in @marks { mark.start + melody.run_out <= @sector_count }
 
-// A line of words or a caption, or else that line's count.
-pub data Item { line_index: Size, is_count: Bool }
+// Something that's drawn and shown as a whole, and that a refusal can name. A count has the index
+// of the line that it counts in.
+pub data Item { line_index: Size, kind: ItemKind }
+pub type ItemKind = words | caption | count(DotCount)
+
+pub fn line_item(line_index: Size, line: Line) -> Item {
+  match line.kind {
+    :words(_, _) => Item { line_index, kind: :words }
+    :caption(_, _) => Item { line_index, kind: :caption }
+  }
+}
+
+pub fn count_item(line_index: Size, count: Count) -> Item {
+  Item { line_index, kind: :count(count.beats.size) }
+}
 
 // The items in the file's order, but with each count just after its own words.
 pub fn Song.items(self) -> List<Item> {
@@ -98,8 +111,8 @@ pub fn Song.items(self) -> List<Item> {
 
   var items = List<Item>()
   for line_index, line in @lines {
-    items.push(Item { line_index, is_count: false })
-    if line.count() is not none { items.push(Item { line_index, is_count: true }) }
+    items.push(line_item(line_index, line))
+    if line.count() is some(count) { items.push(count_item(line_index, count)) }
   }
 
   items
@@ -111,7 +124,7 @@ pub fn Song.as_far_as(self, last: Item) -> Song {
 
   var lines = copy @lines[..last.line_index + 1]
   line = @lines[last.line_index]
-  if line.kind is :words(syllables, _) and not last.is_count {
+  if last.kind is :words and line.kind is :words(syllables, _) {
     lines[last.line_index] = Line { ..line, kind: :words(syllables, none) }
   }
 
