@@ -1,20 +1,29 @@
 // Tells a song's author why a line or a count cannot fit, and what would help.
-import ./contents { Mark }
+import ./contents { Name }
 import ./planner { CannotFit, Job, Settings, Task }
+import ./remedy { Remedy }
 import ./sector { Allowance, max_allowance }
-import ./song { Count, Item, Mistake, Song }
+import ./song { Count, Item, Line, Mistake, Song }
 import ./timeline { time_text }
 
 pub fn explain(song: Song, settings: Settings, refusal: CannotFit) -> Mistake {
   Misfit { item, missed } = first_misfit(song, settings, refusal)
   subject = Subject(song, item)
-  var message = "{subject.name} cannot fit: {reason(song, item, missed)}."
-  message.add(" {advice(song, settings, item)}.")
-  if settings.linger > 0 and fits(song, Settings { ..settings, linger: 0 }) {
-    message.add(" It would fit without --linger.")
+  explanation = match short_caption_length(song.lines[item.line_index]) {
+    // No option would help, and nor would taking out another line.
+    some(length) => "it has to be in view for a second, and its notes last {time_text(length)}. "
+      + "{Remedy.longer_caption.advice()}."
+    none =>
+      "{reason(song, item, missed)}. {advice(song, settings, item)}." + linger_hint(song, settings)
   }
 
-  Mistake { line_number: subject.number, message }
+  Mistake { line_number: subject.number, message: "{subject.name} cannot fit: {explanation}" }
+}
+
+// How many sectors a caption's notes last, if that's fewer than it has to be in view for.
+fn short_caption_length(line: Line) -> Size? {
+  :caption(start, end) = line.kind else return none
+  if end - start < planner.caption_time { end - start } else { none }
 }
 
 // The first item that doesn't fit together with those before it, and the job that then misses its
@@ -70,11 +79,6 @@ fn Subject.new(song: Song, item: Item) -> Subject {
 }
 
 fn reason(song: Song, item: Item, missed: CannotFit) -> Text {
-  if song.lines[item.line_index].kind is :caption(start, end)
-      and end - start < planner.caption_time {
-    return "it has to be in view for a second, and its notes last {time_text(end - start)}"
-  }
-
   if missed.job.item != item {
     earlier = Subject(song, missed.job.item)
     return "it crowds out {earlier.name} on line {earlier.number}, since {shortfall(missed, "that")}"
@@ -103,6 +107,16 @@ fn shortfall(missed: CannotFit, pronoun: Str) -> Text {
     + "for {missed.room} from {time_text(window.release)} to {time_text(window.deadline)}"
 }
 
+fn action(task: Task, pronoun: Str) -> Text {
+  match task {
+    :draw => "drawing {pronoun}"
+    :show(_) => "showing {pronoun}"
+    :put_out(_) => "putting out a dot"
+    :highlight(_) => "highlighting {pronoun}"
+    :hide => "hiding {pronoun}"
+  }
+}
+
 fn advice(song: Song, settings: Settings, item: Item) -> Text {
   widest = Settings { ..settings, allowance: max_allowance }
   refusal = planner.first_miss(song, widest)
@@ -114,46 +128,34 @@ fn advice(song: Song, settings: Settings, item: Item) -> Text {
     "This would fit with --allowance {smallest_allowance(so_far, settings)}, but no allowance fits "
       + "line {Subject(song, hopeless).number}"
   } else {
-    "No allowance fits the whole song: {remedy(so_far, widest, item)}"
+    remedy_for(song, item).advice() + notice_hint(so_far, widest, item)
   }
 }
 
-// How to change a song whose last item doesn't fit, even at the largest allowance.
-fn remedy(so_far: Song, widest: Settings, item: Item) -> Text {
-  if so_far.lines[item.line_index].kind is :caption(start, end) {
-    if end - start < planner.caption_time { return "give this caption more time" }
-    return "add a line of rests before this caption's notes"
+fn remedy_for(song: Song, item: Item) -> Remedy {
+  match item.kind {
+    :words => :rest_for_words(mark_before(song, item.line_index))
+    :count(_) => :rest_for_count(mark_before(song, item.line_index))
+    :caption => :rests_for_caption
   }
+}
 
-  after_mark = mark_before(so_far, item.line_index).map(mark => "after mark {mark.name}")
-  change = if item.kind is :count(_) {
-    "add a rest {after_mark else "before its line"}, or shorten or drop this count"
-  } else {
-    "add a rest {after_mark else "before this line"}"
-  }
+// `so_far` is the song as far as the item. A caption is due at the same time with any notice.
+fn notice_hint(so_far: Song, widest: Settings, item: Item) -> Text {
+  would_help = item.kind is not :caption and fits(so_far, Settings { ..widest, notice: 1 })
+  if would_help { ", or lower --notice" } else { "" }
+}
 
-  if fits(so_far, Settings { ..widest, notice: 1 }) {
-    "{change}, or lower --notice"
-  } else {
-    change
-  }
+fn linger_hint(song: Song, settings: Settings) -> Text {
+  would_help = settings.linger > 0 and fits(song, Settings { ..settings, linger: 0 })
+  if would_help { " It would fit without --linger." } else { "" }
 }
 
 // A line can't be drawn before the run-in of the last mark above it, and a rest before that mark
 // would move both. A mark above the line before is no matter, since the rest goes below that line.
-fn mark_before(song: Song, index: Size) -> read Mark? {
+fn mark_before(song: Song, index: Size) -> Name? {
   (from, to) = (song.lines.get(index - 1)?.end() else 0, song.lines[index].start())
-  song.marks.last_where(mark => from <= mark.start <= to)
-}
-
-fn action(task: Task, pronoun: Str) -> Text {
-  match task {
-    :draw => "drawing {pronoun}"
-    :show(_) => "showing {pronoun}"
-    :put_out(_) => "putting out a dot"
-    :highlight(_) => "highlighting {pronoun}"
-    :hide => "hiding {pronoun}"
-  }
+  song.marks.last_where(mark => from <= mark.start <= to)?.name
 }
 
 // The song has to fit at the largest allowance, and not at the one that failed.

@@ -5,6 +5,7 @@ must only panic explicitly
 import ./contents { Mark }
 import ./font
 import ./melody { Melody, Note }
+import ./remedy { Remedy }
 import ./timeline { SectorCount, samples_per_sector }
 
 pub const max_letters = 40
@@ -284,8 +285,8 @@ fn set_to_beats(count: PendingCount, tune: Melody, first_note: Note) -> Count {
 
     beat = tune.beats_before(first_note, u8(left)) else fail Mistake {
       line_number: count.number,
-      message: "the count cannot fit: it would begin before the song does. No allowance fits the "
-        + "whole song: add a rest before its line, or shorten or drop this count.",
+      message: "the count cannot fit: it would begin before the song does. "
+        + "{Remedy.rest_for_count(none).advice()}.",
     }
 
     proof melody.beats_are_in_order(tune, first_note, u8(left), u8(left + 1))
