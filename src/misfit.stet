@@ -30,8 +30,9 @@ fn short_caption_length(line: Line) -> Size? {
 // deadline, which may be an earlier item's.
 data Misfit { item: Item, missed: CannotFit }
 
-// `refusal` is the whole song's first miss. The answer is nearly always within a few items of that
-// job's, and each try takes a pass over the song, so this binary search starts there and fans out.
+// A binary search, in which each try takes a pass over the song. The answer is nearly always within
+// a few items of the suspect, whose job is the whole song's first miss. So the first try is the
+// suspect, and later ones are kept within 1, 2, 4 and so on of it.
 fn first_misfit(song: Song, settings: Settings, refusal: CannotFit) -> Misfit {
   // The song is refused as far as that item, and fits as far as the one before.
   claim planner.first_miss(song.as_far_as(result.item), settings) == result.missed
@@ -40,8 +41,12 @@ fn first_misfit(song: Song, settings: Settings, refusal: CannotFit) -> Misfit {
   }
 
   items = song.items()
+  suspect = items.find(refusal.job.item) else panic("the job isn't one of the song's")
+
+  // The items `fitting..refused` are still in doubt, and one of them is always within reach.
   var fitting = 0, refused = items.size, found: Misfit? = none, reach = 0
   while fitting < refused {
+    invariant reach >= 0 and fitting <= suspect + reach and suspect - reach < refused
     invariant fitting == 0 or fits(song.as_far_as(items[fitting - 1]), settings)
     invariant if found is some(misfit) {
       refused < items.size
@@ -49,10 +54,9 @@ fn first_misfit(song: Song, settings: Settings, refusal: CannotFit) -> Misfit {
         and planner.first_miss(song.as_far_as(misfit.item), settings) == misfit.missed
     }
 
-    suspect = (found?.missed else refusal).job.item
-    near = items.find(suspect) else panic("the job isn't one of the song's")
-    at = ((fitting + refused) / 2).clamp(near - reach, near + reach).clamp(fitting, refused - 1)
-    reach = min(2 * reach + 1, items.size)
+    middle = (fitting + refused) / 2
+    at = middle.clamp(suspect - reach, suspect + reach)
+    reach = if reach == 0 { 1 } else { 2 * reach }
     match planner.first_miss(song.as_far_as(items[at]), settings) {
       some(miss) => (refused, found) = (at, Misfit { item: items[at], missed: miss })
       none => fitting = at + 1
