@@ -4,6 +4,7 @@ import ./contents { Mark }
 import ./planner
 import ./player { Playback }
 import ./sector { Allowance }
+import ./windows { Settings }
 
 with Fs, Disk, FileInfo, FileControl = FakeDisk.new()
 
@@ -45,11 +46,7 @@ data Pack { bytes: List<u8>, table_size: Size, sector_size: Size }
 fn Pack.new(source: Str, allowance: Allowance = 2, notice: Int = 8) -> Pack {
   tune = song.parse(source)
   var bytes = List<u8>()
-  write(
-    tune,
-    planner.plan(tune, planner.Settings { allowance, notice }),
-    piece => bytes.extend(piece),
-  )
+  write(tune, planner.plan(tune, Settings { allowance, notice }), piece => bytes.extend(piece))
   sector_size = sector.size(allowance)
   Pack { bytes, table_size: bytes.size - tune.sector_count * sector_size, sector_size }
 }

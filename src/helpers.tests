@@ -2,10 +2,10 @@
 import random
 import ./contents { Mark }
 import ./font
-import ./planner { Linger }
 import ./screen { Ink, Screen, Tile }
-import ./song { Count, Line, Syllable }
+import ./song { Count, Line, Song, Syllable }
 import ./timeline { SectorCount }
+import ./windows { Linger }
 
 // A notice in sectors. Most songs can afford a short one, and a long one outlasts both a mark's
 // run-in and a line's preview.
@@ -72,6 +72,9 @@ pub fn made_up_song(seed: u64, has_cues: Bool = false) -> MadeUpSong {
   made.add_marks()
   made
 }
+
+// Tries a song that has only words, and then one with cues.
+pub fn any_song(seed: u64) -> Song { song.parse(made_up_song(seed, each(false, true)).source) }
 
 fn MadeUpSong.up_to(edit self, most: Int) -> Int { 1 + @rng.below(most) }
 fn MadeUpSong.one_in(edit self, odds: Int) -> Bool { @rng.below(odds) == 0 }

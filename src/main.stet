@@ -14,6 +14,7 @@ import ./song
 import ./timeline
 import ./video
 import ./wav
+import ./windows { Settings }
 
 // Packs a song onto a karaoke disc, and plays it back.
 type Action =
@@ -101,7 +102,7 @@ fn pack(source: cli.File, target: cli.File, options: Pack) {
   require_different(source, target)
   require_replaceable(target.path(), :disc)
   tune = song.parse(io.read(source.path()))
-  settings = planner.Settings {
+  settings = Settings {
     allowance: options.allowance,
     notice: whole_sectors(options.notice),
     linger: whole_sectors(options.linger),

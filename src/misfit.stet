@@ -1,10 +1,11 @@
 // Tells a song's author why a line or a count cannot fit, and what would help.
 import ./contents { Name }
-import ./planner { CannotFit, Job, Settings, Task }
+import ./planner { CannotFit }
 import ./remedy { Remedy }
 import ./sector { Allowance, max_allowance }
 import ./song { Count, Item, Line, Mistake, Song }
 import ./timeline { time_text }
+import ./windows { Job, Settings, Task }
 
 pub fn explain(song: Song, settings: Settings, refusal: CannotFit) -> Mistake {
   Misfit { item, missed } = first_misfit(song, settings, refusal)
@@ -23,7 +24,7 @@ pub fn explain(song: Song, settings: Settings, refusal: CannotFit) -> Mistake {
 // How many sectors a caption's notes last, if that's fewer than it has to be in view for.
 fn short_caption_length(line: Line) -> Size? {
   :caption(start, end) = line.kind else return none
-  if end - start < planner.caption_time { end - start } else { none }
+  if end - start < windows.caption_time { end - start } else { none }
 }
 
 // The first item that doesn't fit together with those before it, and the job that then misses its

@@ -4,13 +4,14 @@ import ./helpers { Notice, Reading, made_up_song, read_screen }
 import ./planner
 import ./sector { Allowance }
 import ./song { Song }
+import ./windows { Settings }
 
 with Fs, Disk, FileInfo, FileControl = FakeDisk.new()
 
 data Frame { view: List<Reading>, audio: List<u8> }
 
 fn packed(tune: Song, allowance: Allowance, notice: SectorCount) -> Disc {
-  channel = planner.plan(tune, planner.Settings { allowance, notice })
+  channel = planner.plan(tune, Settings { allowance, notice })
   io.save_with("a.disc", add => disc.write(tune, channel, add))
   disc.open("a.disc")
 }
