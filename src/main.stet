@@ -14,7 +14,7 @@ import ./song
 import ./timeline
 import ./video
 import ./wav
-import ./windows { Settings }
+import ./windows { LingerTime, Settings }
 
 // Packs a song onto a karaoke disc, and plays it back.
 type Action =
@@ -24,8 +24,8 @@ type Action =
 
 data Pack {
   allowance: sector.Allowance = 2,  // how many commands a sector has room for
-  notice: Notice = 500ms,           // how long a line has to be in view before it's sung
-  linger: Linger = 0s,              // how long a sung line stays in view, until a mark at most
+  notice: NoticeTime = 500ms,       // how long a line has to be in view before it's sung
+  linger: LingerTime = 0s,          // how long a sung line stays in view, until a mark at most
 }
 
 data Play {
@@ -39,8 +39,7 @@ data Info {
   commands: Bool,  // list every command in the side channel instead
 }
 
-type Notice = Duration where 0s < it <= 80m, "has to be above 0, and at most 80m"
-type Linger = Duration where 0s <= it <= 10s, "has to be from 0s to 10s"
+type NoticeTime = Duration where 0s < it <= 80m, "has to be above 0, and at most 80m"
 
 Action is cli.Cli
 Pack is cli.Cli

@@ -37,7 +37,10 @@ pub const caption_time = sectors_per_second
 // A line that has lingered is gone within this time, even if nothing needs its row.
 const hide_time = sectors_per_second / 2
 
-pub type Linger = Int where 0 <= it <= 10 * sectors_per_second
+// How long words may linger, as `--linger` gives it and in sectors.
+const max_linger = 10s
+pub type LingerTime = Duration where 0s <= it <= max_linger, "has to be from 0s to 10s"
+pub type Linger = Int where 0 <= it <= max_linger / timeline.sector_time
 
 // `notice` is how many sectors before its first highlight a line has to be in view, and `linger` is
 // how many a line of words stays in view once it's finished.
