@@ -7,6 +7,7 @@ import ./contents
 import ./disc
 import ./listing
 import ./misfit
+import ./mistake { Mistake }
 import ./planner
 import ./player { Playback }
 import ./sector
@@ -65,7 +66,7 @@ fn main() -> u8 {
   input = action.input_name()
   run(action) catch failure {
     return match failure {
-      song.Mistake(mistake) => report(1, "{input}:{mistake.line_number}: {mistake.message}")
+      Mistake(mistake) => report(1, "{input}:{mistake.line_number}: {mistake.message}")
       contents.Damage(damage) => report(1, "{input}: {damage.message}")
       disc.BadSector(bad) => report(1, "{input}: {bad.message()}")
       BadRequest(request) => report(2, request.message)

@@ -1,9 +1,10 @@
 // Tells a song's author why a line or a count cannot fit, and what would help.
 import ./contents { Name }
+import ./mistake { Mistake }
 import ./planner { CannotFit }
 import ./remedy { Remedy }
 import ./sector { Allowance, max_allowance }
-import ./song { Count, Item, Line, Mistake, Song }
+import ./song { Count, Item, Line, Song }
 import ./timeline { time_text }
 import ./windows { Job, Settings, Task }
 
