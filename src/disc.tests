@@ -1,6 +1,7 @@
 import random
 import system { FakeDisk }
 import ./contents { Mark }
+import ./parser
 import ./planner
 import ./player { Playback }
 import ./sector { Allowance }
@@ -44,7 +45,7 @@ type Change =
 data Pack { bytes: List<u8>, table_size: Size, sector_size: Size }
 
 fn Pack.new(source: Str, allowance: Allowance = 2, notice: Int = 8) -> Pack {
-  tune = song.parse(source)
+  tune = parser.parse(source)
   var bytes = List<u8>()
   write(tune, planner.plan(tune, Settings { allowance, notice }), piece => bytes.extend(piece))
   sector_size = sector.size(allowance)

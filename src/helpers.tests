@@ -2,6 +2,7 @@
 import random
 import ./contents { Mark }
 import ./font
+import ./parser
 import ./screen { Ink, Screen, Tile }
 import ./song { Count, Line, Song, Syllable }
 import ./timeline { SectorCount }
@@ -74,7 +75,7 @@ pub fn made_up_song(seed: u64, has_cues: Bool = false) -> MadeUpSong {
 }
 
 // Tries a song that has only words, and then one with cues.
-pub fn any_song(seed: u64) -> Song { song.parse(made_up_song(seed, each(false, true)).source) }
+pub fn any_song(seed: u64) -> Song { parser.parse(made_up_song(seed, each(false, true)).source) }
 
 fn MadeUpSong.up_to(edit self, most: Int) -> Int { 1 + @rng.below(most) }
 fn MadeUpSong.one_in(edit self, odds: Int) -> Bool { @rng.below(odds) == 0 }

@@ -8,10 +8,10 @@ import ./disc
 import ./listing
 import ./misfit
 import ./mistake { Mistake }
+import ./parser
 import ./planner
 import ./player { Playback }
 import ./sector
-import ./song
 import ./timeline
 import ./video
 import ./wav
@@ -101,7 +101,7 @@ fn pack(source: cli.File, target: cli.File, options: Pack) {
 
   require_different(source, target)
   require_replaceable(target.path(), :disc)
-  tune = song.parse(io.read(source.path()))
+  tune = parser.parse(io.read(source.path()))
   settings = Settings {
     allowance: options.allowance,
     notice: whole_sectors(options.notice),

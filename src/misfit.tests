@@ -1,5 +1,6 @@
 import random
 import ./helpers { Lingering, Notice, made_up_song }
+import ./parser
 
 // A song file and the options to pack it with. What's worked out from these reads the file's rows,
 // and asks the planner whether they pack.
@@ -43,7 +44,7 @@ fn cramped(seed: u64) -> Attempt {
   Attempt { rows, settings }
 }
 
-fn Attempt.tune(self) -> Song { song.parse(@rows.join("\n")) }
+fn Attempt.tune(self) -> Song { parser.parse(@rows.join("\n")) }
 
 fn Attempt.refusal(self) -> Mistake? {
   tune = @tune()

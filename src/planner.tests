@@ -1,4 +1,5 @@
 import ./helpers { Lingering, Notice, Reading, any_song, made_up_song, read_screen }
+import ./parser
 import ./screen { Screen }
 import ./sector { Allowance }
 import ./timeline { SectorCount }
@@ -182,7 +183,7 @@ test "any Song is planned or refused, and never makes the planner panic" (
 
 // Plans a song that has a beat for each sector, and returns the line that cannot fit.
 fn misfit(source: Str, allowance: Allowance, notice: SectorCount = 1, linger: Linger = 0) -> Text? {
-  tune = song.parse("tempo 3000\n{source}")
+  tune = parser.parse("tempo 3000\n{source}")
   _ = plan(tune, Settings { allowance, notice, linger }) catch e {
     return tune.lines[e.job.item.line_index].text
   }
@@ -216,7 +217,8 @@ test "a fifth line is drawn from the very sector in which the first is finished"
 test "a line stays hidden until it's two lines away, unless its notice is longer" {
   (notice, expected) = each((25, [0, 1, 150, 200]), (101, [0, 1, 149, 199]))
   lines = ["a", "b", "c", "d"].map(word => "notes C4\nwords {word}\n").join("")
-  views = watch(plan(song.parse("tempo 60\nnotes r:3\n{lines}"), Settings { allowance: 8, notice }))
+  views =
+    watch(plan(parser.parse("tempo 60\nnotes r:3\n{lines}"), Settings { allowance: 8, notice }))
   for row, shown in expected {
     expect views.find_where(view => view[row].text != "") == shown
   }
@@ -226,7 +228,7 @@ test "a line is shown a sector early, if a highlight fills the sector in which i
   // With a notice of 20, "c" is due in sector 99, where "a" lights up.
   (notice, shown) = each((19, 100), (20, 98), (21, 98))
   lines = ["a", "b", "c"].map(word => "notes C4:10\nwords {word}\n").join("")
-  tune = song.parse("tempo 3000\nnotes r:99\n{lines}")
+  tune = parser.parse("tempo 3000\nnotes r:99\n{lines}")
   views = watch(plan(tune, Settings { allowance: 1, notice }))
   expect views.find_where(view => view[2].text == "c") == shown
 }
@@ -234,7 +236,7 @@ test "a line is shown a sector early, if a highlight fills the sector in which i
 test "lines are shown no sooner than it takes to fit the song" {
   // "c" is due as the last of five highlights in a row lights up.
   lines = "notes C4:10 C4 C4 C4 C4 C4\nwords a-a-a-a-a-a\nnotes C4:350\nwords b\nnotes C4\nwords c"
-  tune = song.parse("tempo 3000\nnotes r:500\n{lines}")
+  tune = parser.parse("tempo 3000\nnotes r:500\n{lines}")
   views = watch(plan(tune, Settings { allowance: 1, notice: 351 }))
   for row, shown in [144, 159, 509] {
     expect views.find_where(view => view[row].text != "") == shown
@@ -242,7 +244,7 @@ test "lines are shown no sooner than it takes to fit the song" {
 }
 
 test "a line that's drawn early stays hidden until it's near" {
-  tune = song.parse("tempo 60\nnotes r:10 C4\nwords la")
+  tune = parser.parse("tempo 60\nnotes r:10 C4\nwords la")
   channel = plan(tune, Settings { allowance: 8, notice: 25 })
   expect channel.sectors[0].size == 8
   expect watch(channel).find_where(view => view[0].text == "la") == 200
@@ -262,7 +264,7 @@ test "from any mark to the end, a viewer reads what they would have read anyway"
 }
 
 test "a line that's highlighted in the run-in, but was drawn before it, is never seen" {
-  tune = song.parse(made_up_song(18).source)
+  tune = parser.parse(made_up_song(18).source)
   channel = plan(tune, Settings { allowance: 3, notice: 1 })
   straight = watch(channel)
   for mark in tune.marks { expect watch(channel, mark.start) == straight[mark.start..] }
@@ -291,7 +293,7 @@ test "the made-up songs include plenty that fit, and plenty that don't" {
   has_cues = each(false, true)
   var fitted = 0
   for seed in 0..100 {
-    tune = song.parse(made_up_song(u64(seed), has_cues).source)
+    tune = parser.parse(made_up_song(u64(seed), has_cues).source)
     _ = plan(tune, Settings { allowance: 1 + seed % 8, notice: 25 }) catch _ { continue }
     fitted += 1
   }
@@ -304,7 +306,7 @@ test "the made-up songs that fit include every awkward case, even with a long no
   var seen = Set<Text>()
   for seed in 0..100 {
     made = made_up_song(u64(seed))
-    _ = plan(song.parse(made.source), Settings { allowance: 8, notice }) catch _ { continue }
+    _ = plan(parser.parse(made.source), Settings { allowance: 8, notice }) catch _ { continue }
     for part in [" _", "-_", "--", "tempo 2100"] {
       if made.source.contains(part) { seen.add(part) }
     }
@@ -321,7 +323,7 @@ test "the made-up songs that fit include every awkward case, even with a long no
 test "the made-up songs that fit include every awkward case of a count" {
   var seen = Set<Text>()
   for seed in 0..200 {
-    tune = song.parse(made_up_song(u64(seed), has_cues: true).source)
+    tune = parser.parse(made_up_song(u64(seed), has_cues: true).source)
     if not fits(tune, 8, 25) { continue }
     for index, line in tune.lines {
       count = line.count() else continue
@@ -342,14 +344,14 @@ test "the made-up songs that fit include every awkward case of a count" {
 
 test "dots stay hidden until two seconds before their first beat, unless the notice is longer" {
   (notice, shown) = each((25, 250), (100, 250), (101, 249))
-  tune = song.parse("tempo 60\ncount 3\nnotes r:10 C4\nwords go")
+  tune = parser.parse("tempo 60\ncount 3\nnotes r:10 C4\nwords go")
   views = watch(plan(tune, Settings { allowance: 8, notice }))
   expect views.find_where(view => view[0].dots == [40, 42, 44]) == shown
   expect [349, 350, 399, 400, 449, 450].map(now => views[now][0].dots.size) == [3, 2, 2, 1, 1, 0]
 }
 
 test "dots are shown a sector early, if a highlight fills the sector in which they're due" {
-  tune = song.parse("tempo 3000\nnotes r:200 C4\nwords a\ncount 1\nnotes r:100 C4\nwords b")
+  tune = parser.parse("tempo 3000\nnotes r:200 C4\nwords a\ncount 1\nnotes r:100 C4\nwords b")
   views = watch(plan(tune, Settings { allowance: 1, notice: 100 }))
   expect views.find_where(view => view[1].dots == [41]) == 199
 }
@@ -357,12 +359,12 @@ test "dots are shown a sector early, if a highlight fills the sector in which th
 test "beats that share a sector put their dots out together, if it has room" {
   source = "notes r:99\ntempo 9000\ncount 3\nnotes r:3 C4:3\nwords go"
   expect misfit(source, 2) == "go"
-  views = watch(plan(song.parse("tempo 3000\n{source}"), Settings { allowance: 3, notice: 1 }))
+  views = watch(plan(parser.parse("tempo 3000\n{source}"), Settings { allowance: 3, notice: 1 }))
   expect views[98][0].dots.size == 3 and views[99][0].dots.is_empty()
 }
 
 test "the sung color sweeps across a held syllable" {
-  tune = song.parse("tempo 3000\nnotes r:20 C4:9 C4:9\nwords la-a")
+  tune = parser.parse("tempo 3000\nnotes r:20 C4:9 C4:9\nwords la-a")
   views = watch(plan(tune, Settings { allowance: 1, notice: 1 }))
   swept = views[20..31].map(view => view[0].inks.count(ink => ink == :sung))
   expect swept == [0, 1, 1, 2, 2, 3, 3, 4, 4, 4, 5]
@@ -370,14 +372,14 @@ test "the sung color sweeps across a held syllable" {
 
 test "the sweep gives way to drawing only if it has to, and then catches up" {
   (length, expected) = each((10, [0, 1, 1, 2, 2, 3, 3, 4]), (9, [0, 0, 0, 0, 0, 0, 4, 4]))
-  tune = song.parse("tempo 3000\nnotes r:9 C4:{length}\nwords la\nnotes C4\nwords o")
+  tune = parser.parse("tempo 3000\nnotes r:9 C4:{length}\nwords la\nnotes C4\nwords o")
   views = watch(plan(tune, Settings { allowance: 1, notice: 1 }))
   swept = views[9..17].map(view => view[0].inks.count(ink => ink == :sung))
   expect swept == expected
 }
 
 test "a caption is in view from the start of its rests to their end, whatever the notice" {
-  tune = song.parse("tempo 3000\nnotes r:99\nnotes r:60\ncaption Solo")
+  tune = parser.parse("tempo 3000\nnotes r:99\nnotes r:60\ncaption Solo")
   views = watch(plan(tune, Settings { allowance: 1, notice: each(1, 25, 400) }))
   expect views.find_where(view => view[0].text == "Solo") == 99
   expect views.find_last_where(view => view[0].text == "Solo") == 157
@@ -401,7 +403,7 @@ test "the line whose row a caption takes needn't be hidden until the caption is 
 
 // The last frame that has the first line of a song with a beat for each sector.
 fn last_seen(source: Str, allowance: Allowance, linger: Linger) -> Size? {
-  tune = song.parse("tempo 3000\n{source}")
+  tune = parser.parse("tempo 3000\n{source}")
   views = watch(plan(tune, Settings { allowance, notice: 1, linger }))
   views.find_last_where(view => view[0].text == tune.lines[0].text)
 }
@@ -447,7 +449,7 @@ test "what takes a row next, and its dots, are drawn from the very sector in whi
 test "a caption waits past its start for a line that's lingering in its row" {
   // The first line is finished in sector 108, and the caption's rests start in 139.
   four = ["a", "b", "c", "d"].map(word => "notes C4:10\nwords {word}\n").join("")
-  tune = song.parse("tempo 3000\nnotes r:99\n{four}notes r:200\ncaption Solo")
+  tune = parser.parse("tempo 3000\nnotes r:99\n{four}notes r:200\ncaption Solo")
   views = watch(plan(tune, Settings { allowance: 8, notice: 1, linger: 45 }))
   expect views[152..156].map(view => view[0].text) == ["a", "", "", "Solo"]
 }

@@ -1,6 +1,7 @@
 import io
 import system { FakeDisk }
 import ./helpers { Notice, Reading, made_up_song, read_screen }
+import ./parser
 import ./planner
 import ./sector { Allowance }
 import ./song { Song }
@@ -36,7 +37,11 @@ test "a made-up song plays from its disc on time, and the same from every mark" 
 ) {
   set_time_limit(120s)
   made = made_up_song(seed, has_cues)
-  opened = packed(song.parse(made.source), allowance, asked.sectors()) catch planner.CannotFit(_) {
+  opened = packed(
+    parser.parse(made.source),
+    allowance,
+    asked.sectors(),
+  ) catch planner.CannotFit(_) {
     return
   }
 
@@ -64,7 +69,7 @@ test "a made-up song plays from its disc on time, and the same from every mark" 
 }
 
 test "a syllable lights up in the frame in which its note is first heard" {
-  tune = song.parse("tempo 3000\nnotes r:{each(90, 91, 92)}/3 A4:9\nwords la")
+  tune = parser.parse("tempo 3000\nnotes r:{each(90, 91, 92)}/3 A4:9\nwords la")
   played = frames(packed(tune, 2, 1), none)
   expect played.find_where(frame => frame.audio.any(byte => byte != 0)) == 30
   expect played.find_where(frame => frame.view[0].inks.has(:singing)) == 30
@@ -72,7 +77,7 @@ test "a syllable lights up in the frame in which its note is first heard" {
 
 test "a disc whose sectors are swapped is reported, and neither is played" {
   first = each(0, 127, 148)
-  _ = packed(song.parse("tempo 60\nnotes r:2"), 1, 1)
+  _ = packed(parser.parse("tempo 60\nnotes r:2"), 1, 1)
   var bytes = io.read("a.disc")
   for at in 22 + first * 898..22 + (first + 1) * 898 { bytes.swap(at, at + 898) }
   io.save("a.disc", bytes)
@@ -87,7 +92,7 @@ test "a disc whose sectors are swapped is reported, and neither is played" {
 }
 
 test "a disc that's cut short after it's opened is reported" {
-  opened = packed(song.parse("tempo 60\nnotes r:2"), 1, 1)
+  opened = packed(parser.parse("tempo 60\nnotes r:2"), 1, 1)
   io.open_to_write("a.disc").resize(22 + 149 * 898)
   expect frames(opened, none) fails contents.Damage(:wrong_size)
 }

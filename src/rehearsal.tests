@@ -1,3 +1,4 @@
+import ./parser
 import ./planner
 import ./windows { Settings }
 
@@ -6,7 +7,7 @@ const source = "tempo 3000\nmark top\nnotes r:300 C4:10\nwords a\nmark m\nnotes 
 
 // Rehearses that song's plan after a change to it.
 fn verdicts(change: fn(edit List<List<Command>>)) -> (Bool, Bool) {
-  tune = song.parse(source)
+  tune = parser.parse(source)
   var sectors = copy planner.plan(tune, Settings { allowance: 8, notice: 1 }).sectors
   change(edit sectors)
   (highlights_are_ready(tune, sectors), restarts_match(tune, sectors))
@@ -43,7 +44,7 @@ test "an old line that comes back into view after the mark is caught" {
 // Whether the dots are on time after a change to the plan. They're drawn in sector 0, and their
 // beats are in 298 and 299.
 fn counts_in(change: fn(edit List<List<Command>>)) -> Bool {
-  tune = song.parse("tempo 3000\ncount 2\nnotes r:300 C4:10\nwords a")
+  tune = parser.parse("tempo 3000\ncount 2\nnotes r:300 C4:10\nwords a")
   var sectors = copy planner.plan(tune, Settings { allowance: 8, notice: 1 }).sectors
   change(edit sectors)
   dots_are_on_time(tune, sectors)

@@ -1,4 +1,5 @@
 import ./helpers { made_up_song }
+import ./song { Syllable }
 
 test "a song with every kind of line" {
   song = parse("""
@@ -97,7 +98,7 @@ test "words are shown as they're written, less their holds and a hyphen at each 
 
 test "a file from Windows, and an empty one" {
   expect parse("\u{feff}notes C4\r\nwords\tla\r\n") == parse("notes C4\nwords la")
-  expect parse("") == Song { notes: [], lines: [], marks: [], sector_count: 50 }
+  expect parse("") == Song(notes: [], lines: [], marks: [], sector_count: 50)
 }
 
 fn mistake(source: Str) -> Text {
