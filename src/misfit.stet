@@ -1,10 +1,11 @@
 // Tells a song's author why a line or a count cannot fit, and what would help.
 import ./contents { Name }
+import ./item { Item, as_far_as, items_of }
 import ./mistake { Mistake }
 import ./planner { CannotFit }
 import ./remedy { Remedy }
 import ./sector { Allowance, max_allowance }
-import ./song { Count, Item, Line, Song }
+import ./song { Line, Song }
 import ./timeline { time_text }
 import ./windows { Job, Settings, Task }
 
@@ -37,29 +38,29 @@ data Misfit { item: Item, missed: CannotFit }
 // suspect, and later ones are kept within 1, 2, 4 and so on of it.
 fn first_misfit(song: Song, settings: Settings, refusal: CannotFit) -> Misfit {
   // The song is refused as far as that item, and fits as far as the one before.
-  claim planner.first_miss(song.as_far_as(result.item), settings) == result.missed
-  claim any at, item in song.items() {
-    item == result.item and (at == 0 or fits(song.as_far_as(song.items()[at - 1]), settings))
+  claim planner.first_miss(as_far_as(song, result.item), settings) == result.missed
+  claim any at, item in items_of(song) {
+    item == result.item and (at == 0 or fits(as_far_as(song, items_of(song)[at - 1]), settings))
   }
 
-  items = song.items()
+  items = items_of(song)
   suspect = items.find(refusal.job.item) else panic("the job isn't one of the song's")
 
   // The items `fitting..refused` are still in doubt, and one of them is always within reach.
   var fitting = 0, refused = items.size, found: Misfit? = none, reach = 0
   while fitting < refused {
     invariant reach >= 0 and fitting <= suspect + reach and suspect - reach < refused
-    invariant fitting == 0 or fits(song.as_far_as(items[fitting - 1]), settings)
+    invariant fitting == 0 or fits(as_far_as(song, items[fitting - 1]), settings)
     invariant if found is some(misfit) {
       refused < items.size
         and misfit.item == items[refused]
-        and planner.first_miss(song.as_far_as(misfit.item), settings) == misfit.missed
+        and planner.first_miss(as_far_as(song, misfit.item), settings) == misfit.missed
     }
 
     middle = (fitting + refused) / 2
     at = middle.clamp(suspect - reach, suspect + reach)
     reach = if reach == 0 { 1 } else { 2 * reach }
-    match planner.first_miss(song.as_far_as(items[at]), settings) {
+    match planner.first_miss(as_far_as(song, items[at]), settings) {
       some(miss) => (refused, found) = (at, Misfit { item: items[at], missed: miss })
       none => fitting = at + 1
     }
@@ -128,7 +129,7 @@ fn advice(song: Song, settings: Settings, item: Item) -> Text {
   refusal = planner.first_miss(song, widest)
     else return "The song would fit with --allowance {smallest_allowance(song, settings)}"
 
-  so_far = song.as_far_as(item)
+  so_far = as_far_as(song, item)
   if fits(so_far, widest) {
     hopeless = first_misfit(song, widest, refusal).item
     "This would fit with --allowance {smallest_allowance(so_far, settings)}, but no allowance fits "

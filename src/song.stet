@@ -106,48 +106,6 @@ pub fn Song.new(
   Song { notes, lines, marks, sector_count }
 }
 
-// Something that's drawn and shown as a whole, and that a refusal can name. A count has the index
-// of the line that it counts in.
-pub data Item { line_index: Size, kind: ItemKind }
-pub type ItemKind = words | caption | count(DotCount)
-
-pub fn line_item(line_index: Size, line: Line) -> Item {
-  match line.kind {
-    :words(_, _) => Item { line_index, kind: :words }
-    :caption(_, _) => Item { line_index, kind: :caption }
-  }
-}
-
-pub fn count_item(line_index: Size, count: Count) -> Item {
-  Item { line_index, kind: :count(count.beats.size) }
-}
-
-// The items in the file's order, but with each count just after its own words.
-pub fn Song.items(self) -> List<Item> {
-  claim every item in result { item.line_index < @lines.size }
-
-  var items = List<Item>()
-  for line_index, line in @lines {
-    items.push(line_item(line_index, line))
-    if line.count() is some(count) { items.push(count_item(line_index, count)) }
-  }
-
-  items
-}
-
-// The song with all of its notes and marks, but no items after this one.
-pub fn Song.as_far_as(self, last: Item) -> Song {
-  require last.line_index < @lines.size
-
-  var lines = copy @lines[..last.line_index + 1]
-  line = @lines[last.line_index]
-  if last.kind is :words and line.kind is :words(syllables, _) {
-    lines[last.line_index] = Line { ..line, kind: :words(syllables, none) }
-  }
-
-  Song { notes: @notes, lines, marks: @marks, sector_count: @sector_count }
-}
-
 pub spec fn syllables_are_in_order(syllables: [Syllable]) -> Bool {
   every at, syllable in syllables {
     every earlier in 0..at { syllables[earlier].end <= syllable.start }

@@ -16,10 +16,11 @@
 must only panic explicitly
 
 import ./channel { Window }
+import ./item { Item, count_item, line_item }
 import ./layout { text_rows }
 import ./screen { Ink }
 import ./sector { Allowance }
-import ./song { Count, DotCount, Item, Line, Song, count_item, line_item }
+import ./song { Count, DotCount, Line, Song }
 import ./timeline { SectorCount, sectors_per_second }
 
 // Unless its notice is longer, a line waits hidden until it's this near, in lines and in time.

@@ -1,5 +1,6 @@
 // A slow model of the rules for windows, which planner.tests uses too.
 import ./helpers { Lingering, Notice, any_song }
+import ./item { ItemKind }
 
 pub fn due_by_the_rules(line: Line, notice: Int) -> Int {
   match line.kind {
@@ -61,7 +62,7 @@ pub fn jobs_by_the_rules(tune: Song, notice: Int, linger: Int, head_start: Int) 
 
     for at, sung in line.syllables() { tasks.push((:highlight(at), sung.start, sung.start)) }
     if lingered < tune.sector_count { tasks.push((:hide, lingered, gone)) }
-    kind: song.ItemKind = if line.kind is :caption(_, _) { :caption } else { :words }
+    kind: ItemKind = if line.kind is :caption(_, _) { :caption } else { :words }
     jobs.extend(jobs_of(Item { line_index, kind }, tasks))
   }
 
