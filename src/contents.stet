@@ -17,6 +17,7 @@ import ./timeline { SectorCount, SectorNumber }
 
 const signature: [u8; 5] = ['S', 'I', 'N', 'G', 2]
 const old_signature: [u8; 5] = ['S', 'I', 'N', 'G', 1]  // Those discs have no fingerprint.
+pub const signature_size = signature.size
 pub const head_size = 18
 const mark_size = 32
 const checksum_size = 4

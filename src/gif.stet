@@ -7,9 +7,13 @@ import cursor/low_bits
 const color_bits = 4
 pub const color_count = 1 << color_bits
 pub const trailer = ";"
+const signature = "GIF8"  // Both versions of the format, 87a and 89a, begin with this.
+pub const signature_size = signature.size
 
 pub type ColorIndex = u8 where it < color_count
 pub data Rectangle { left: u16, top: u16, width: u16, height: u16 }
+
+pub fn has_signature(head: [u8]) -> Bool { head.starts_with(signature) }
 
 // Each color of the palette is 0xRRGGBB.
 pub fn header(width: u16, height: u16, palette: [u32; color_count]) -> List<u8> {

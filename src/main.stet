@@ -5,6 +5,7 @@ import io
 import system
 import ./contents
 import ./disc
+import ./gif
 import ./listing
 import ./misfit
 import ./mistake { Mistake }
@@ -50,11 +51,20 @@ Info is cli.Cli
 // A command line that's well formed, but asks for something impossible.
 type BadRequest { message: Text }
 
-table Output | noun: Str {
-  disc       | "a sing-along disc"
-  sound      | "a WAV file"
-  pictures   | "a GIF file"
+// The kinds of file that are written. Each is known by the signature that it begins with.
+table Format | noun: Str           | signature_size: Size {
+  disc       | "a sing-along disc" | contents.signature_size
+  wav        | "a WAV file"        | wav.signature_size
+  gif        | "a GIF file"        | gif.signature_size
 }
+
+// What `play` can record.
+table Track | format: Format {
+  sound     | :wav
+  pictures  | :gif
+}
+
+data Recording { track: Track, file: cli.File }
 
 // The only way that a file changes is by a save, and none starts until what it would replace has
 // been looked at.
@@ -120,23 +130,35 @@ fn whole_sectors(time: Duration) -> Int {
 }
 
 fn play(source: cli.File, options: Play) {
-  if options.audio is some(sound) { require_different(source, sound) }
-  if options.video is some(pictures) {
-    require_different(source, pictures)
-    if options.audio is some(sound) { require_different(sound, pictures) }
+  // Every output is checked before the disc is read, and before any of them is saved.
+  recordings = options.recordings()
+  for at, recording in recordings {
+    require_different(source, recording.file)
+    for earlier in recordings[..at] { require_different(earlier.file, recording.file) }
   }
 
-  if options.audio is some(sound) { require_replaceable(sound.path(), :sound) }
-  if options.video is some(pictures) { require_replaceable(pictures.path(), :pictures) }
+  for recording in recordings {
+    require_replaceable(recording.file.path(), recording.track.format)
+  }
 
   opened = disc.open(source.path())
   playback = Playback(opened, options.from.map(name => find_mark(opened.contents.marks, name)))
-  if options.audio is some(sound) { io.save_with(sound.path(), add => wav.record(playback, add)) }
-  if options.video is some(pictures) {
-    // Now that the sound's file exists, a link or another spelling may turn out to lead to it.
-    if options.audio is some(sound) { require_different(sound, pictures) }
-    io.save_with(pictures.path(), add => video.record(playback, options.show_hidden, add))
+  for at, recording in recordings {
+    // Now that an earlier file exists, a link or another spelling may turn out to lead to it.
+    for saved in recordings[..at] { require_different(saved.file, recording.file) }
+    io.save_with(recording.file.path(), add => match recording.track {
+      :sound => wav.record(playback, add)
+      :pictures => video.record(playback, options.show_hidden, add)
+    })
   }
+}
+
+// The recordings that were asked for, in the order in which they're saved.
+fn Play.recordings(self) -> List<Recording> {
+  var recordings = List<Recording>()
+  if @audio is some(file) { recordings.push(Recording { track: :sound, file }) }
+  if @video is some(file) { recordings.push(Recording { track: :pictures, file }) }
+  recordings
 }
 
 fn find_mark(marks: [contents.Mark], name: Str) -> contents.Mark {
@@ -160,21 +182,21 @@ fn require_different(a: cli.File, b: cli.File) {
 }
 
 // Keeps an output from being written over a file of another kind, such as a song.
-fn require_replaceable(path: Path, output: Output) {
+fn require_replaceable(path: Path, format: Format) {
   found = io.stat(path) else return
   if found.kind is not :file or found.size == 0 { return }
 
-  var head = [u8(0); contents.head_size]
+  var head = List.filled(format.signature_size, u8(0))
   size = io.open(path).read_at(0, edit head)
-  if not output.begins_like(head[..size]) {
-    fail BadRequest { message: "{path} isn't {output.noun}, so it won't be written over" }
+  if not format.has_signature(head[..size]) {
+    fail BadRequest { message: "{path} isn't {format.noun}, so it won't be written over" }
   }
 }
 
-fn Output.begins_like(self, head: [u8]) -> Bool {
+fn Format.has_signature(self, head: [u8]) -> Bool {
   match self {
     :disc => contents.has_signature(head)
-    :sound => head.starts_with("RIFF")
-    :pictures => head.starts_with("GIF8")
+    :wav => wav.has_signature(head)
+    :gif => gif.has_signature(head)
   }
 }

@@ -6,6 +6,10 @@ import ./sector
 import ./timeline { SectorCount, sample_rate }
 
 const bytes_per_sample = 2
+const signature = "RIFF"
+pub const signature_size = signature.size
+
+pub fn has_signature(head: [u8]) -> Bool { head.starts_with(signature) }
 
 pub fn record<E>(playback: Playback, add: fn([u8]) fails E) {
   add(header(playback.frame_count()))
@@ -15,7 +19,7 @@ pub fn record<E>(playback: Playback, add: fn([u8]) fails E) {
 fn header(sector_count: SectorCount) -> List<u8> {
   data_size = u32(sector_count * sector.audio_size)
   var bytes = List<u8>()
-  bytes.extend("RIFF")
+  bytes.extend(signature)
   bytes.put_le32(36 + data_size)
   bytes.extend("WAVEfmt ")
   bytes.put_le32(16)  // The size of this chunk.
