@@ -1,12 +1,15 @@
-// Made-up songs, and a viewer who reads the screen, for the tests of several modules.
+// What several modules' tests share: made-up songs, attempts to pack them, and a viewer who reads
+// the screen.
 import random
 import ./contents { Mark }
 import ./font
 import ./parser
+import ./planner { CannotFit }
 import ./screen { Ink, Screen, Tile }
+import ./sector { Allowance }
 import ./song { Count, Line, Song, Syllable }
 import ./timeline { SectorCount }
-import ./windows { Linger }
+import ./windows { Linger, Settings }
 
 // A notice in sectors. Most songs can afford a short one, and a long one outlasts both a mark's
 // run-in and a line's preview.
@@ -27,15 +30,42 @@ pub type Lingering = short(ShortLinger) | long(LongLinger)
 pub type ShortLinger = Int where 1 <= it <= 50
 pub type LongLinger = Int where 51 <= it <= 500
 
-// Tries no lingering, and then this much.
-pub fn Lingering.sectors(self) -> Linger {
-  asked: Linger = match self {
+fn Lingering.sectors(self) -> Linger {
+  match self {
     :short(count) => count
     :long(count) => count
   }
-
-  each(0, asked)
 }
+
+// A song file, as its rows, and the options to pack it with.
+pub data Attempt { rows: List<Text>, settings: Settings }
+
+pub fn Attempt.new(source: Str, settings: Settings) -> Attempt {
+  Attempt { rows: source.lines().map(row => copy row), settings }
+}
+
+pub fn Attempt.tune(self) -> Song { parser.parse(@rows.join("\n")) }
+
+// This plans the song in full, as `pack` does, and doesn't use the quick trial that refusals do.
+pub fn Attempt.miss(self) -> CannotFit? {
+  tune = @tune()
+  _ = planner.plan(tune, @settings) catch missed { return missed }
+  none
+}
+
+pub fn Attempt.packs(self) -> Bool { @miss() is none }
+
+// A test's parameter, for a made-up song and its options.
+pub data Draw { seed: u64, allowance: Allowance, notice: Notice, lingering: Lingering }
+
+// Runs the test four times: without cues and with them, and without lingering and with it.
+pub fn Draw.each_attempt(self) -> Attempt {
+  linger = each(0, @lingering.sectors())
+  Attempt(each_source(@seed), Settings { allowance: @allowance, notice: @notice.sectors(), linger })
+}
+
+// Runs the test twice: on a made-up song that has only words, and on one with cues.
+pub fn each_source(seed: u64) -> Text { made_up_song(seed, has_cues: each(false, true)).source }
 
 // A song file, with the lines and marks that it means. They're worked out without the parser.
 pub type MadeUpSong {
@@ -73,9 +103,6 @@ pub fn made_up_song(seed: u64, has_cues: Bool = false) -> MadeUpSong {
   made.add_marks()
   made
 }
-
-// Tries a song that has only words, and then one with cues.
-pub fn any_song(seed: u64) -> Song { parser.parse(made_up_song(seed, each(false, true)).source) }
 
 fn MadeUpSong.up_to(edit self, most: Int) -> Int { 1 + @rng.below(most) }
 fn MadeUpSong.one_in(edit self, odds: Int) -> Bool { @rng.below(odds) == 0 }

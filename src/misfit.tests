@@ -1,23 +1,11 @@
+// These tests work out what a refusal should say from the rows of the song's file, and from whether
+// they pack. They use none of item.stet, so as not to share a slip with it.
 import random
-import ./helpers { Lingering, Notice, made_up_song }
-import ./parser
+import ./helpers { Attempt, Draw }
 
-// A song file and the options to pack it with. What's worked out from these reads the file's rows,
-// and asks the planner whether they pack.
-data Attempt { rows: List<Text>, settings: Settings }
-
-data Draw { seed: u64, allowance: Allowance, notice: Notice, lingering: Lingering }
-
-// Tries some made-up songs, and then some cramped ones.
-fn Draw.attempt(self) -> Attempt {
-  if each(false, true) { return cramped(@seed +% u64(each(0..20))) }
-  (notice, linger) = (@notice.sectors(), @lingering.sectors())
-  Attempt { rows: rows_of(@seed), settings: Settings { allowance: @allowance, notice, linger } }
-}
-
-// Tries a song that has only words, and then one with cues.
-fn rows_of(seed: u64) -> List<Text> {
-  made_up_song(seed, each(false, true)).source.lines().map(row => "{row}")
+// Runs the test on the draw's made-up songs, and then on twenty cramped ones.
+fn each_song(draw: Draw) -> Attempt {
+  if each(false, true) { cramped(draw.seed +% u64(each(0..20))) } else { draw.each_attempt() }
 }
 
 // A song of a few sectors to a line, in which commands often compete for the same sector.
@@ -44,18 +32,7 @@ fn cramped(seed: u64) -> Attempt {
   Attempt { rows, settings }
 }
 
-fn Attempt.tune(self) -> Song { parser.parse(@rows.join("\n")) }
-
-fn Attempt.refusal(self) -> Mistake? {
-  tune = @tune()
-  _ = planner.plan(tune, @settings) catch missed { return explain(tune, @settings, missed) }
-  none
-}
-
-fn Attempt.packs(self) -> Bool {
-  _ = planner.plan(@tune(), @settings) catch CannotFit(_) { return false }
-  true
-}
+fn Attempt.refusal(self) -> Mistake? { explain(@tune(), @settings, try @miss()) }
 
 fn is_line(row: Str) -> Bool { row.starts_with("words ") or row.starts_with("caption ") }
 
@@ -85,7 +62,7 @@ fn Attempt.keeping(self, kept: Size) -> Attempt {
 test "a song packs without what's named and all after it, but not without just those after it" (
   draw: Draw,
 ) {
-  attempt = draw.attempt()
+  attempt = each_song(draw)
   named = attempt.rank(attempt.refusal()?.line_number else return)
   expect attempt.keeping(named).packs()
   expect not attempt.keeping(named + 1).packs()
@@ -106,7 +83,7 @@ fn Attempt.describe(self, number: Size) -> (Text, Int) {
 test "a reason is about what's named, or else says which earlier line that crowds out" (
   draw: Draw,
 ) {
-  attempt = draw.attempt()
+  attempt = each_song(draw)
   Mistake { line_number, message } = attempt.refusal() else return
   var subject = line_number, opening = "{attempt.describe(line_number).0} cannot fit: "
   if message.cut_text(" on line ").1 is some(rest) {
@@ -139,7 +116,7 @@ fn Attempt.least_allowance(self) -> Allowance? {
 }
 
 test "the song is only to be changed if no allowance fits it as far as what's named" (draw: Draw) {
-  attempt = draw.attempt()
+  attempt = each_song(draw)
   Mistake { line_number, message } = attempt.refusal() else return
   so_far = attempt.keeping(attempt.rank(line_number) + 1)
   if attempt.least_allowance() is some(allowance) {
@@ -173,7 +150,7 @@ fn Attempt.is_short(self, number: Size) -> Bool {
 test "the advice suits the row that's named, and offers less notice or lingering only if it helps" (
   draw: Draw,
 ) {
-  drawn = draw.attempt()
+  drawn = each_song(draw)
   attempt = drawn.at_allowance(each(drawn.settings.allowance, 8))
   Mistake { line_number, message } = attempt.refusal() else return
   unlingering = Attempt { ..attempt, settings: Settings { ..attempt.settings, linger: 0 } }
@@ -202,7 +179,7 @@ test "the advice suits the row that's named, and offers less notice or lingering
 const long_rest = "r:1050"
 
 test "words or a count fit after a long rest, anywhere that the advice allows it" (draw: Draw) {
-  attempt = draw.attempt().at_allowance(8)
+  attempt = each_song(draw).at_allowance(8)
   Mistake { line_number, message } = attempt.refusal() else return
   if attempt.rows[line_number - 1].starts_with("caption ") { return }
   expect message.contains(": add a rest ")
@@ -223,7 +200,7 @@ test "words or a count fit after a long rest, anywhere that the advice allows it
 test "a caption fits once its advice is followed, though a short one may need both kinds" (
   draw: Draw,
 ) {
-  var attempt = draw.attempt().at_allowance(8)
+  var attempt = each_song(draw).at_allowance(8)
   var mistake = attempt.refusal() else return
   (number, named) = (mistake.line_number, attempt.rank(mistake.line_number))
   if not attempt.rows[number - 1].starts_with("caption ") { return }

@@ -1,4 +1,4 @@
-import ./helpers { Lingering, Notice, Reading, any_song, made_up_song, read_screen }
+import ./helpers { Attempt, Draw, Reading, each_source, made_up_song, read_screen }
 import ./parser
 import ./screen { Screen }
 import ./sector { Allowance }
@@ -24,20 +24,15 @@ fn watch(channel: Channel, start: Size = 0) -> List<List<Reading>> {
   views
 }
 
-test "a singer sees whole lines in time, and each syllable lights up on its note" (
-  seed: u64,
-  allowance: Allowance,
-  asked: Notice,
-  lingering: Lingering,
-) {
-  tune = any_song(seed)
-  (notice, linger) = (asked.sectors(), lingering.sectors())
-  views = watch(plan(tune, Settings { allowance, notice, linger }) catch _ { return })
-  head_start = least_head_start(tune, allowance, notice, linger)
+test "a singer sees whole lines in time, and each syllable lights up on its note" (draw: Draw) {
+  attempt = draw.each_attempt()
+  (tune, settings) = (attempt.tune(), attempt.settings)
+  views = watch(plan(tune, settings) catch _ { return })
+  head_start = least_head_start(tune, settings)
   for index, line in tune.lines {
     finished = finish_by_the_rules(line)
-    lingered = lingered_by_the_rules(tune, line, linger, head_start)
-    for now in due_by_the_rules(line, notice)..min(lingered, views.size) {
+    lingered = lingered_by_the_rules(tune, line, settings.linger, head_start)
+    for now in due_by_the_rules(line, settings.notice)..min(lingered, views.size) {
       reading = views[now][index % 4]
       expect reading.text == line.text
       if now >= finished { expect reading.inks == views[finished - 1][index % 4].inks }
@@ -54,7 +49,7 @@ test "a singer sees whole lines in time, and each syllable lights up on its note
   for row in 0..4 {
     var allowed = List.filled(views.size, List<Text>())
     for index in row..tune.lines.size by 4 {
-      (from, until) = longest_stay(tune, index, notice, linger, head_start)
+      (from, until) = longest_stay(tune, index, settings, head_start)
       for now in max(from, 0)..min(until, views.size) { allowed[now].push(tune.lines[index].text) }
     }
 
@@ -65,24 +60,21 @@ test "a singer sees whole lines in time, and each syllable lights up on its note
 }
 
 test "a singer sees all of a count's dots in time, one fewer on each beat, and no others" (
-  seed: u64,
-  allowance: Allowance,
-  asked: Notice,
-  lingering: Lingering,
+  draw: Draw,
 ) {
-  tune = any_song(seed)
-  (notice, linger) = (asked.sectors(), lingering.sectors())
-  views = watch(plan(tune, Settings { allowance, notice, linger }) catch _ { return })
-  head_start = least_head_start(tune, allowance, notice, linger)
+  attempt = draw.each_attempt()
+  (tune, settings) = (attempt.tune(), attempt.settings)
+  views = watch(plan(tune, settings) catch _ { return })
+  head_start = least_head_start(tune, settings)
   for row in 0..4 {
     var expected = List.filled(views.size, List<Int>())
     for index in row..tune.lines.size by 4 {
       line = tune.lines[index]
       beats = line.count()?.beats else continue
-      due = beats[0] - notice
+      due = beats[0] - settings.notice
       soonest = max(min(beats[0] - 100, due) - head_start, 0)
       free = tune.lines.get(index - 4)
-          .map(earlier => lingered_by_the_rules(tune, earlier, linger, head_start))
+          .map(earlier => lingered_by_the_rules(tune, earlier, settings.linger, head_start))
         else 0
       var shown = max(soonest, free)
       while shown < due and views[shown][row].dots.is_empty() { shown += 1 }
@@ -97,11 +89,11 @@ test "a singer sees all of a count's dots in time, one fewer on each beat, and n
 }
 
 // The first sector in which a line may be in view, and the one by which it has to be gone.
-fn longest_stay(tune: Song, index: Size, notice: Int, linger: Int, head_start: Int) -> (Int, Int) {
+fn longest_stay(tune: Song, index: Size, settings: Settings, head_start: Int) -> (Int, Int) {
   line = tune.lines[index]
   near = max(line.start() - 300, tune.lines.get(index - 2)?.start() else 0)
-  soonest = min(near, line.start() - notice) - head_start
-  gone = lingered_by_the_rules(tune, line, linger, head_start) + 25
+  soonest = min(near, line.start() - settings.notice) - head_start
+  gone = lingered_by_the_rules(tune, line, settings.linger, head_start) + 25
   next_mark = tune.marks.first_where(mark => mark.start > line.start())
   (
     if line.kind is :caption(start, _) { start } else { soonest },
@@ -125,46 +117,39 @@ fn fit_in_some_order(tune: Song, jobs: [Job], allowance: Int) -> Bool {
   }))
 }
 
-fn least_head_start(tune: Song, allowance: Int, notice: Int, linger: Int) -> Int {
+fn least_head_start(tune: Song, settings: Settings) -> Int {
   for head_start in 0..=tune.sector_count {
-    jobs = jobs_by_the_rules(tune, notice, linger, head_start)
-    if fit_in_some_order(tune, jobs, allowance) { return head_start }
+    jobs = jobs_by_the_rules(tune, settings, head_start)
+    if fit_in_some_order(tune, jobs, settings.allowance) { return head_start }
   }
 
   panic("the song doesn't fit")
 }
 
-test "a song is refused only if no order fits, and at the first job that's too much" (
-  seed: u64,
-  allowance: Allowance,
-  asked: Notice,
-  lingering: Lingering,
-) {
-  tune = any_song(seed)
-  (notice, linger) = (asked.sectors(), lingering.sectors())
-  jobs = jobs_by_the_rules(tune, notice, linger, head_start: tune.sector_count)
-  _ = plan(tune, Settings { allowance, notice, linger }) catch missed {
+test "a song is refused only if no order fits, and at the first job that's too much" (draw: Draw) {
+  attempt = draw.each_attempt()
+  (tune, settings) = (attempt.tune(), attempt.settings)
+  jobs = jobs_by_the_rules(tune, settings, head_start: tune.sector_count)
+  _ = plan(tune, settings) catch missed {
     at = jobs.find(missed.job) else panic("the job isn't one of the song's")
-    expect fit_in_some_order(tune, jobs[..at], allowance)
-    expect not fit_in_some_order(tune, jobs[..at + 1], allowance)
+    expect fit_in_some_order(tune, jobs[..at], settings.allowance)
+    expect not fit_in_some_order(tune, jobs[..at + 1], settings.allowance)
     return
   }
 
-  expect fit_in_some_order(tune, jobs, allowance)
-}
-
-fn fits(tune: Song, allowance: Allowance, notice: SectorCount) -> Bool {
-  _ = plan(tune, Settings { allowance, notice }) catch CannotFit(_) { return false }
-  true
+  expect fit_in_some_order(tune, jobs, settings.allowance)
 }
 
 // This knows nothing of windows. It tries the notices that make a line due as another lights up.
 test "asking for less notice never gets a song refused" (seed: u64) {
-  tune = any_song(seed)
+  source = each_source(seed)
+  tune = parser.parse(source)
   for index, line in tune.lines {
     for earlier in tune.lines[..index].last_items(3) {
       notice = line.start() - earlier.start()
-      if fits(tune, 1, notice + 1) { expect fits(tune, 1, notice) }
+      if Attempt(source, Settings { allowance: 1, notice: notice + 1 }).packs() {
+        expect Attempt(source, Settings { allowance: 1, notice }).packs()
+      }
     }
   }
 }
@@ -181,37 +166,40 @@ test "any Song is planned or refused, and never makes the planner panic" (
   expect channel.sectors.size == tune.sector_count
 }
 
-// Plans a song that has a beat for each sector, and returns the line that cannot fit.
-fn misfit(source: Str, allowance: Allowance, notice: SectorCount = 1, linger: Linger = 0) -> Text? {
-  tune = parser.parse("tempo 3000\n{source}")
-  _ = plan(tune, Settings { allowance, notice, linger }) catch e {
-    return tune.lines[e.job.item.line_index].text
-  }
-
-  none
+// For a song that has a beat for each sector, the text of the first line to miss a deadline, its
+// own or its count's. A refusal may name another line, as misfit.stet explains.
+fn late_line(
+  source: Str,
+  allowance: Allowance,
+  notice: SectorCount = 1,
+  linger: Linger = 0,
+) -> Text? {
+  attempt = Attempt("tempo 3000\n{source}", Settings { allowance, notice, linger })
+  missed = try attempt.miss()
+  attempt.tune().lines[missed.job.item.line_index].text
 }
 
 test "two letters need eight tiles and a command to show them, and no more" {
-  expect misfit("notes r:9 C4\nwords la", 1) is none
-  expect misfit("notes r:8 C4\nwords la", 1) == "la"
-  expect misfit("notes r:9 C4\nwords la", 1, notice: 2) == "la"
-  expect misfit("notes r:3 C4\nwords la", 3) is none
-  expect misfit("notes C4\nwords la", 8) == "la"
+  expect late_line("notes r:9 C4\nwords la", 1) is none
+  expect late_line("notes r:8 C4\nwords la", 1) == "la"
+  expect late_line("notes r:9 C4\nwords la", 1, notice: 2) == "la"
+  expect late_line("notes r:3 C4\nwords la", 3) is none
+  expect late_line("notes C4\nwords la", 8) == "la"
 }
 
 test "four quick lines are prepared ahead, but a fifth has no row" {
   four = "notes r:99\n" + ["a", "b", "c", "d"].map(word => "notes C4\nwords {word}\n").join("")
-  expect misfit(four, 1, notice: 10) is none
-  expect misfit(four + "notes C4\nwords e", 8, notice: 10) == "e"
+  expect late_line(four, 1, notice: 10) is none
+  expect late_line(four + "notes C4\nwords e", 8, notice: 10) == "e"
 }
 
 test "a fifth line is drawn from the very sector in which the first is finished" {
   // The first is finished in sector 108, which holds its hiding, four tiles and a showing.
   five =
     "notes r:99\n" + ["a", "b", "c", "d", "e"].map(word => "notes C4:10\nwords {word}\n").join("")
-  expect misfit(five, 6, notice: 31) is none
-  expect misfit(five, 5, notice: 31) == "e"
-  expect misfit(five, 8, notice: 32) == "e"
+  expect late_line(five, 6, notice: 31) is none
+  expect late_line(five, 5, notice: 31) == "e"
+  expect late_line(five, 8, notice: 32) == "e"
 }
 
 test "a line stays hidden until it's two lines away, unless its notice is longer" {
@@ -250,15 +238,10 @@ test "a line that's drawn early stays hidden until it's near" {
   expect watch(channel).find_where(view => view[0].text == "la") == 200
 }
 
-test "from any mark to the end, a viewer reads what they would have read anyway" (
-  seed: u64,
-  allowance: Allowance,
-  asked: Notice,
-  lingering: Lingering,
-) {
-  tune = any_song(seed)
-  (notice, linger) = (asked.sectors(), lingering.sectors())
-  channel = plan(tune, Settings { allowance, notice, linger }) catch _ { return }
+test "from any mark to the end, a viewer reads what they would have read anyway" (draw: Draw) {
+  attempt = draw.each_attempt()
+  (tune, settings) = (attempt.tune(), attempt.settings)
+  channel = plan(tune, settings) catch _ { return }
   straight = watch(channel)
   for mark in tune.marks { expect watch(channel, mark.start) == straight[mark.start..] }
 }
@@ -272,30 +255,29 @@ test "a line that's highlighted in the run-in, but was drawn before it, is never
 
 test "the widest line can follow a mark with no pause, at the smallest allowance" {
   source = "notes r:300 C4:300\nwords la\nmark chorus\nnotes C4\nwords {"o".repeat(40)}"
-  expect misfit(source, 1, notice: 25) is none
+  expect late_line(source, 1, notice: 25) is none
 }
 
 test "a line after a mark can't be drawn before the run-in" {
-  expect misfit("notes r:999\nnotes C4\nwords la", 1, notice: 193) is none
-  expect misfit("notes r:999\nmark a\nnotes C4\nwords la", 1, notice: 192) is none
-  expect misfit("notes r:999\nmark a\nnotes C4\nwords la", 1, notice: 193) == "la"
+  expect late_line("notes r:999\nnotes C4\nwords la", 1, notice: 193) is none
+  expect late_line("notes r:999\nmark a\nnotes C4\nwords la", 1, notice: 192) is none
+  expect late_line("notes r:999\nmark a\nnotes C4\nwords la", 1, notice: 193) == "la"
 }
 
 test "a line at a mark has less than four seconds of notice, unless it's a single letter" {
   at_mark = "notes r:999\nmark a\nnotes C4\nwords"
-  expect misfit("{at_mark} la", 8, notice: 199) is none
-  expect misfit("{at_mark} la", 8, notice: 200) == "la"
-  expect misfit("{at_mark} I", 8, notice: 200) is none
-  expect misfit("{at_mark} I", 8, notice: 201) == "I"
+  expect late_line("{at_mark} la", 8, notice: 199) is none
+  expect late_line("{at_mark} la", 8, notice: 200) == "la"
+  expect late_line("{at_mark} I", 8, notice: 200) is none
+  expect late_line("{at_mark} I", 8, notice: 201) == "I"
 }
 
 test "the made-up songs include plenty that fit, and plenty that don't" {
   has_cues = each(false, true)
   var fitted = 0
   for seed in 0..100 {
-    tune = parser.parse(made_up_song(u64(seed), has_cues).source)
-    _ = plan(tune, Settings { allowance: 1 + seed % 8, notice: 25 }) catch _ { continue }
-    fitted += 1
+    settings = Settings { allowance: 1 + seed % 8, notice: 25 }
+    if Attempt(made_up_song(u64(seed), has_cues).source, settings).packs() { fitted += 1 }
   }
 
   expect 30 <= fitted <= 80
@@ -306,7 +288,7 @@ test "the made-up songs that fit include every awkward case, even with a long no
   var seen = Set<Text>()
   for seed in 0..100 {
     made = made_up_song(u64(seed))
-    _ = plan(parser.parse(made.source), Settings { allowance: 8, notice }) catch _ { continue }
+    if not Attempt(made.source, Settings { allowance: 8, notice }).packs() { continue }
     for part in [" _", "-_", "--", "tempo 2100"] {
       if made.source.contains(part) { seen.add(part) }
     }
@@ -323,8 +305,9 @@ test "the made-up songs that fit include every awkward case, even with a long no
 test "the made-up songs that fit include every awkward case of a count" {
   var seen = Set<Text>()
   for seed in 0..200 {
-    tune = parser.parse(made_up_song(u64(seed), has_cues: true).source)
-    if not fits(tune, 8, 25) { continue }
+    source = made_up_song(u64(seed), has_cues: true).source
+    if not Attempt(source, Settings { allowance: 8, notice: 25 }).packs() { continue }
+    tune = parser.parse(source)
     for index, line in tune.lines {
       count = line.count() else continue
       (first, last) = (count.first_beat(), count.last_beat())
@@ -358,7 +341,7 @@ test "dots are shown a sector early, if a highlight fills the sector in which th
 
 test "beats that share a sector put their dots out together, if it has room" {
   source = "notes r:99\ntempo 9000\ncount 3\nnotes r:3 C4:3\nwords go"
-  expect misfit(source, 2) == "go"
+  expect late_line(source, 2) == "go"
   views = watch(plan(parser.parse("tempo 3000\n{source}"), Settings { allowance: 3, notice: 1 }))
   expect views[98][0].dots.size == 3 and views[99][0].dots.is_empty()
 }
@@ -386,19 +369,19 @@ test "a caption is in view from the start of its rests to their end, whatever th
 }
 
 test "a caption has two seconds to be drawn, but has to leave one to be read" {
-  expect misfit("notes r:999\ncaption {"o".repeat(25)}", 1) is none
-  expect misfit("notes r:999\ncaption {"o".repeat(26)}", 1) is not none
-  expect misfit("notes r:58\ncaption la", 1) is none
-  expect misfit("notes r:57\ncaption la", 1) == "la"
-  expect misfit("notes r:99\nnotes r:50\ncaption la", 1) is none
-  expect misfit("notes r:99\nnotes r:49\ncaption la", 8) == "la"
-  expect misfit("notes r:99\nnotes |\ncaption la\nmark a", 8) == "la"
+  expect late_line("notes r:999\ncaption {"o".repeat(25)}", 1) is none
+  expect late_line("notes r:999\ncaption {"o".repeat(26)}", 1) is not none
+  expect late_line("notes r:58\ncaption la", 1) is none
+  expect late_line("notes r:57\ncaption la", 1) == "la"
+  expect late_line("notes r:99\nnotes r:50\ncaption la", 1) is none
+  expect late_line("notes r:99\nnotes r:49\ncaption la", 8) == "la"
+  expect late_line("notes r:99\nnotes |\ncaption la\nmark a", 8) == "la"
 }
 
 test "the line whose row a caption takes needn't be hidden until the caption is due" {
   // Sector 109 is full, and that's the only one that "a" would have if the caption needed notice.
   lines = "notes C4\nwords a\n".repeat(4)
-  expect misfit("notes r:108\n{lines}notes r:200\ncaption Solo", 1, notice: 25) is none
+  expect late_line("notes r:108\n{lines}notes r:200\ncaption Solo", 1, notice: 25) is none
 }
 
 // The last frame that has the first line of a song with a beat for each sector.
@@ -442,8 +425,8 @@ test "what takes a row next, and its dots, are drawn from the very sector in whi
   )
 
   four = ["a", "b", "c", "d"].map(word => "notes C4:10\nwords {word}\n").join("")
-  expect misfit("notes r:99\n{four}notes r\n{fifth}", 8, linger: 91) is none
-  expect misfit("notes r:99\n{four}notes r\n{fifth}", 8, linger: 92) == "e"
+  expect late_line("notes r:99\n{four}notes r\n{fifth}", 8, linger: 91) is none
+  expect late_line("notes r:99\n{four}notes r\n{fifth}", 8, linger: 92) == "e"
 }
 
 test "a caption waits past its start for a line that's lingering in its row" {

@@ -1,5 +1,5 @@
 // A slow model of the rules for windows, which planner.tests uses too.
-import ./helpers { Lingering, Notice, any_song }
+import ./helpers { Draw }
 import ./item { ItemKind }
 
 pub fn due_by_the_rules(line: Line, notice: Int) -> Int {
@@ -30,7 +30,8 @@ pub fn lingered_by_the_rules(tune: Song, line: Line, linger: Int, head_start: In
 // The jobs that README.md and NOTES.md ask for, in order of deadline. This uses none of the
 // functions or constants of windows.stet, so that a window that's too narrow there isn't too narrow
 // here. A line may be shown `head_start` sectors before it's near.
-pub fn jobs_by_the_rules(tune: Song, notice: Int, linger: Int, head_start: Int) -> List<Job> {
+pub fn jobs_by_the_rules(tune: Song, settings: Settings, head_start: Int) -> List<Job> {
+  Settings { notice, linger, .. } = settings
   starts = tune.lines.map(line => {
     if line.kind is :caption(start, _) { start } else { line.syllables()[0].start }
   })
@@ -96,13 +97,11 @@ fn jobs_of(item: Item, tasks: [(Task, Int, Int)]) -> List<Job> {
 }
 
 test "each job may use every sector that the rules allow it, and no other" (
-  seed: u64,
-  asked: Notice,
-  lingering: Lingering,
+  draw: Draw,
   head_start: u8,
 ) {
-  tune = any_song(seed)
-  (notice, linger) = (asked.sectors(), lingering.sectors())
-  expect jobs_by_deadline(tune, Settings { allowance: 1, notice, linger }, head_start)
-    == jobs_by_the_rules(tune, notice, linger, head_start)
+  attempt = draw.each_attempt()
+  (tune, settings) = (attempt.tune(), attempt.settings)
+  expect jobs_by_deadline(tune, settings, head_start)
+    == jobs_by_the_rules(tune, settings, head_start)
 }
