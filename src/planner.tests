@@ -247,8 +247,17 @@ test "from any mark to the end, a viewer reads what they would have read anyway"
 }
 
 test "a line that's highlighted in the run-in, but was drawn before it, is never seen" {
+  // Seed 18 has a close case. Its third line is drawn before the third mark's run-in, and is sung
+  // right up to that mark. So a player that restarts there colors tiles that it never received.
   tune = parser.parse(made_up_song(18).source)
   channel = plan(tune, Settings { allowance: 3, notice: 1 })
+  (line, restart, area) = (tune.lines[2], tune.marks[2], layout.place(tune, 2).area)
+  last_drawn = channel.sectors[..line.start()].find_last_where(commands => {
+    commands.any(command => command is :tile(_, row, _) and area.top <= row <= area.bottom)
+  }) else panic("the line isn't drawn")
+
+  expect last_drawn < restart.entry() < line.start() and line.end() == restart.start
+
   straight = watch(channel)
   for mark in tune.marks { expect watch(channel, mark.start) == straight[mark.start..] }
 }
