@@ -67,6 +67,11 @@ pub fn Draw.each_attempt(self) -> Attempt {
 // Runs the test twice: on a made-up song that has only words, and on one with cues.
 pub fn each_source(seed: u64) -> Text { made_up_song(seed, has_cues: each(false, true)).source }
 
+// Part of a song file, with a line for each of these words, sung to one note of this many beats.
+pub fn one_note_lines(words: Str, beats: Int = 1) -> Text {
+  words.words().map(word => "notes C4:{beats}\nwords {word}\n").join("")
+}
+
 // A song file, with the lines and marks that it means. They're worked out without the parser.
 pub type MadeUpSong {
   pub readonly source: Text = "tempo 3000\n",

@@ -2,6 +2,7 @@
 import server/scenarios {
   CommandResult, check_all_or_nothing, read_file_bytes, run_command, write_file,
 }
+import ./helpers { one_note_lines }
 
 // It lasts 3 seconds with the run-out, and its mark is at 1.6.
 const ditty = """
@@ -83,8 +84,7 @@ test "the advice names the last mark since the line before, unless an allowance 
       "add a rest after mark verse2, or lower --notice.",
     ),
     (
-      "notes r:20\nmark verse\n"
-        + ["one", "two", "three", "four", "five"].map(word => "notes C4\nwords {word}\n").join(""),
+      "notes r:20\nmark verse\n" + one_note_lines("one two three four five"),
       "3s",
       "add a rest before this line, or lower --notice.",
     ),
@@ -352,8 +352,7 @@ test "a line that's lingering when the disc ends is never hidden" with scenarios
 }
 
 // Four lines of a second each, from 0:04. The first one's last sector is at 0:04.98.
-const four_lines = "tempo 60\nnotes r:4\nnotes C4\nwords a\nnotes C4\nwords b\n"
-  + "notes C4\nwords c\nnotes C4\nwords d\n"
+const four_lines = "tempo 60\nnotes r:4\n" + one_note_lines("a b c d")
 
 test "a line may linger for as long as its row can be spared" with scenarios {
   with_tool(() => {
@@ -403,8 +402,7 @@ test "a song that's refused only for lingering is told so" with scenarios {
 test "what's named is the first thing that's too much, and not what it crowds out" with scenarios {
   (source, options, message) = each(
     (
-      "tempo 60\nnotes r:4 C4\nwords a\n"
-        + ["b", "c", "d", "e"].map(word => "notes C4\nwords {word}\n").join(""),
+      "tempo 60\nnotes r:4 C4\nwords a\n" + one_note_lines("b c d e"),
       "--allowance 1 --notice 1s --linger 2020ms",
       `a.song:11: "e" cannot fit: it crowds out "d" on line 9, since highlighting that takes 1 `
         + "command, and there's room for 0 from 0:07.00 to 0:07.00. The song would fit with "

@@ -1,4 +1,4 @@
-import ./helpers { Attempt, Draw, Reading, each_source, made_up_song, read_screen }
+import ./helpers { Attempt, Draw, Reading, each_source, made_up_song, one_note_lines, read_screen }
 import ./parser
 import ./screen { Screen }
 import ./sector { Allowance }
@@ -188,15 +188,14 @@ test "two letters need eight tiles and a command to show them, and no more" {
 }
 
 test "four quick lines are prepared ahead, but a fifth has no row" {
-  four = "notes r:99\n" + ["a", "b", "c", "d"].map(word => "notes C4\nwords {word}\n").join("")
+  four = "notes r:99\n" + one_note_lines("a b c d")
   expect late_line(four, 1, notice: 10) is none
   expect late_line(four + "notes C4\nwords e", 8, notice: 10) == "e"
 }
 
 test "a fifth line is drawn from the very sector in which the first is finished" {
   // The first is finished in sector 108, which holds its hiding, four tiles and a showing.
-  five =
-    "notes r:99\n" + ["a", "b", "c", "d", "e"].map(word => "notes C4:10\nwords {word}\n").join("")
+  five = "notes r:99\n" + one_note_lines("a b c d e", beats: 10)
   expect late_line(five, 6, notice: 31) is none
   expect late_line(five, 5, notice: 31) == "e"
   expect late_line(five, 8, notice: 32) == "e"
@@ -204,7 +203,7 @@ test "a fifth line is drawn from the very sector in which the first is finished"
 
 test "a line stays hidden until it's two lines away, unless its notice is longer" {
   (notice, expected) = each((25, [0, 1, 150, 200]), (101, [0, 1, 149, 199]))
-  lines = ["a", "b", "c", "d"].map(word => "notes C4\nwords {word}\n").join("")
+  lines = one_note_lines("a b c d")
   views =
     watch(plan(parser.parse("tempo 60\nnotes r:3\n{lines}"), Settings { allowance: 8, notice }))
   for row, shown in expected {
@@ -215,7 +214,7 @@ test "a line stays hidden until it's two lines away, unless its notice is longer
 test "a line is shown a sector early, if a highlight fills the sector in which it's due" {
   // With a notice of 20, "c" is due in sector 99, where "a" lights up.
   (notice, shown) = each((19, 100), (20, 98), (21, 98))
-  lines = ["a", "b", "c"].map(word => "notes C4:10\nwords {word}\n").join("")
+  lines = one_note_lines("a b c", beats: 10)
   tune = parser.parse("tempo 3000\nnotes r:99\n{lines}")
   views = watch(plan(tune, Settings { allowance: 1, notice }))
   expect views.find_where(view => view[2].text == "c") == shown
@@ -389,7 +388,7 @@ test "a caption has two seconds to be drawn, but has to leave one to be read" {
 
 test "the line whose row a caption takes needn't be hidden until the caption is due" {
   // Sector 109 is full, and that's the only one that "a" would have if the caption needed notice.
-  lines = "notes C4\nwords a\n".repeat(4)
+  lines = one_note_lines("a a a a")
   expect late_line("notes r:108\n{lines}notes r:200\ncaption Solo", 1, notice: 25) is none
 }
 
@@ -433,14 +432,14 @@ test "what takes a row next, and its dots, are drawn from the very sector in whi
     "count 1\nnotes r:61 C4\nwords e",
   )
 
-  four = ["a", "b", "c", "d"].map(word => "notes C4:10\nwords {word}\n").join("")
+  four = one_note_lines("a b c d", beats: 10)
   expect late_line("notes r:99\n{four}notes r\n{fifth}", 8, linger: 91) is none
   expect late_line("notes r:99\n{four}notes r\n{fifth}", 8, linger: 92) == "e"
 }
 
 test "a caption waits past its start for a line that's lingering in its row" {
   // The first line is finished in sector 108, and the caption's rests start in 139.
-  four = ["a", "b", "c", "d"].map(word => "notes C4:10\nwords {word}\n").join("")
+  four = one_note_lines("a b c d", beats: 10)
   tune = parser.parse("tempo 3000\nnotes r:99\n{four}notes r:200\ncaption Solo")
   views = watch(plan(tune, Settings { allowance: 8, notice: 1, linger: 45 }))
   expect views[152..156].map(view => view[0].text) == ["a", "", "", "Solo"]
