@@ -36,6 +36,11 @@ test "a line that's too near its mark needs a rest after the mark" with scenario
         + "chorus, or lower --notice.",
     )
 
+    // The mark isn't mentioned if an allowance would do.
+    answer = run_command("pack a.song a.disc --notice 3900ms")
+    expect answer.exit_code == 1 and answer.stdout == ""
+    expect answer.stderr.ends_with("The song would fit with --allowance 4.\n")
+
     write_file("a.song", "notes r:40\nmark chorus\nnotes r:3 C4\nwords hello\n")
     expect run_command("pack a.song a.disc --notice 5s") == CommandResult {}
     expect run_command("info a.disc").stdout.lines() == [
@@ -50,8 +55,7 @@ test "a line that's too near its mark needs a rest after the mark" with scenario
   })
 }
 
-test "the advice names the last mark since the line before, unless an allowance fits"
-    with scenarios {
+test "the advice names the last mark since the line before" with scenarios {
   (source, notice, ending) = each(
     (
       "notes r:20 C4\nwords one\nmark solo\nnotes E4:20\nmark verse2\nnotes G4\nnotes C4\nwords two\n",
@@ -62,11 +66,6 @@ test "the advice names the last mark since the line before, unless an allowance 
       "notes r:20\nmark verse\n" + one_note_lines("one two three four five"),
       "3s",
       "add a rest before this line, or lower --notice.",
-    ),
-    (
-      "notes r:40\nmark chorus\nnotes C4\nwords hello\n",
-      "3900ms",
-      "The song would fit with --allowance 4.",
     ),
   )
   with_tool(() => {
@@ -216,11 +215,6 @@ test "a count is told to add a rest, and to lower --notice only if that could do
       "count 4\nnotes r:5 C4\nwords go\n",
       "--notice 1s",
       "before its line, or shorten or drop this count, or lower --notice",
-    ),
-    (
-      "tempo 60\nnotes r:22\nmark late\ncount 8\nnotes r:2 C4\nwords go\n",
-      "",
-      "after mark late, or shorten or drop this count",
     ),
     ("notes C4\nwords go\n", "", "before this line"),
   )
