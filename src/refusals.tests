@@ -1,5 +1,5 @@
-// What `pack` says of a song that cannot fit, word for word. misfit.tests checks the same messages
-// by rule, on made-up songs.
+// What `pack` says when it refuses, word for word. misfit.tests checks the messages for a song that
+// cannot fit by rule, on made-up songs.
 import server/scenarios { CommandResult, read_file_bytes, run_command, write_file }
 import ./helpers { one_note_lines }
 import ./main { refused, with_tool }
@@ -297,5 +297,19 @@ test "lingering isn't blamed if the song would still need a larger allowance" wi
     answer = run_command("pack a.song a.disc --allowance 1 --linger 1s")
     expect answer.stderr.ends_with("The song would fit with --allowance 2.\n")
     expect answer == run_command("pack a.song a.disc --allowance 1")
+  })
+}
+
+test "pack's other refusals" with scenarios {
+  with_tool(() => {
+    write_file("b.song", "notes C4\nwords la la")
+    expect run_command("pack b.song b.disc")
+      == refused(1, "b.song:2: the words need 2 notes, but have 1")
+    expect run_command("pack c.song c.disc") == refused(2, `"c.song": no such file or folder`)
+    expect run_command("pack a.song ./a.song")
+      == refused(2, "a.song and ./a.song are the same file")
+    for option in ["--allowance 0", "--allowance 9", "--notice 0s", "--notice 81m"] {
+      expect run_command("pack a.song a.disc {option}").exit_code == 2
+    }
   })
 }
