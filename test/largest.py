@@ -2,7 +2,8 @@
 """Runs four full 80-minute discs through the built program: three crowded, one nearly empty."""
 import os
 
-from recordings import read_images, read_sound, run
+from program import run
+from recordings import read_images, read_sound
 
 
 def pack(lines, *options):

@@ -1,12 +1,15 @@
 #!/usr/bin/env python3
-"""However its outputs are named, play keeps both recordings or refuses, and spares the disc."""
+"""Tries outputs that are links or pipes, on a real disk.
+
+However its outputs are named, `play` keeps both recordings or refuses, and spares the disc. Neither
+`pack` nor `play` writes over a song under another name, or waits on a pipe.
+"""
 import itertools
 import os
-import subprocess
 import tempfile
 from pathlib import Path
 
-from recordings import run
+from program import run
 
 LINKS = {"to-a": "a", "also-to-a": "./a", "to-to-a": "to-a", "to-b": "b", "to-disc": "disc", "here": "."}
 
@@ -34,16 +37,16 @@ for audio, video, outputs_exist in itertools.product(NAMES, NAMES, [False, True]
             for file, text in older.items():
                 (folder / file).write_text(text)
 
-        command = [os.environ["PROGRAM"], "play", "disc", "--audio", audio, "--video", video]
-        result = subprocess.run(command, cwd=folder, capture_output=True, text=True)
-        assert (folder / "disc").read_bytes() == disc, case
+        arguments = ["play", "disc", "--audio", audio, "--video", video]
         if len({"disc", NAMES[audio], NAMES[video]}) == 3:
-            assert result.returncode == 0, case
+            run(*arguments, cwd=folder)
             assert (folder / audio).read_bytes() == wav and (folder / video).read_bytes() == gif, case
         else:
-            assert result.returncode == 2 and "are the same file" in result.stderr, case
+            message = run(*arguments, exit_code=2, cwd=folder)
+            assert "are the same file" in message, case
             if outputs_exist:
                 assert all((folder / file).read_text() == text for file, text in older.items()), case
+        assert (folder / "disc").read_bytes() == disc, case
 
 # A song is spared under any name, and a pipe is refused without waiting to read it.
 os.symlink("song", "to-song")
@@ -52,6 +55,6 @@ os.mkfifo("pipe")
 Path("other").write_text("notes D4")
 for name in ["song", "to-song", "also-song", "pipe"]:
     for arguments in [["pack", "other", name], ["play", "disc", "--audio", name], ["play", "disc", "--video", name]]:
-        result = subprocess.run([os.environ["PROGRAM"], *arguments], capture_output=True, text=True, timeout=20)
-        assert result.returncode == 2 and name in result.stderr, arguments
+        message = run(*arguments, exit_code=2, timeout=20)
+        assert name in message, arguments
         assert Path("song").read_text() == Path("also-song").read_text() == "notes C4", arguments

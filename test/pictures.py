@@ -1,20 +1,15 @@
 #!/usr/bin/env python3
 """Checks the sample song's recordings, pixel by pixel and sample by sample."""
-import os
-
-from recordings import HIDDEN, SINGING, SUNG, WAITING, read_frames, read_sound, run
-
-SONG = os.path.join(os.path.dirname(__file__), "..", "songs", "twinkle.song")
-MARKS = {"verse": 100, "bridge": 500, "refrain": 900}
+from program import TWINKLE, check_restarts, record, run
+from recordings import HIDDEN, SINGING, SUNG, WAITING, read_frames
 
 # The frame in which each syllable's note starts, worked out by hand.
 ONSETS = [100 + 200 * line + 25 * beat for line in range(5) for beat in range(7)]
 ONSETS += [1100 + 30 * beat for beat in range(7)]
 
 for allowance in ["2", "8"]:
-    run("pack", SONG, "a.disc", "--allowance", allowance)
-    run("play", "a.disc", "--audio", "a.wav", "--video", "a.gif")
-    sound, frames = read_sound("a.wav"), read_frames("a.gif")
+    run("pack", TWINKLE.path, "a.disc", "--allowance", allowance)
+    sound, frames = record("a.disc")
     assert len(frames) == 1420 and len(sound) == 1420 * 882
     assert not any(HIDDEN in frame for frame in frames)
 
@@ -32,10 +27,7 @@ for allowance in ["2", "8"]:
                 assert before in (SINGING, SUNG), now
     assert lit == ONSETS, lit
 
-    for mark, start in MARKS.items():
-        run("play", "a.disc", "--from", mark, "--audio", "b.wav", "--video", "b.gif")
-        assert read_frames("b.gif") == frames[start:], mark
-        assert read_sound("b.wav") == sound[start * 882 :], mark
+    check_restarts("a.disc", TWINKLE.marks, sound, frames)
 
 # Before anything is in view, the first line is already being drawn.
 run("play", "a.disc", "--video", "hidden.gif", "--show-hidden")

@@ -4,7 +4,8 @@ import os
 import struct
 import zlib
 
-from recordings import HEIGHT, HIDDEN, WIDTH, read_frames, read_sound, run
+from program import run
+from recordings import HEIGHT, HIDDEN, WIDTH, read_frames, read_sound
 
 SONG = os.path.join(os.path.dirname(__file__), "awkward.song")
 BACKDROP = bytes(4 + y * 12 // HEIGHT for y in range(HEIGHT) for _ in range(WIDTH))

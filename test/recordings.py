@@ -1,15 +1,9 @@
-"""Runs the built program, and reads its recordings with none of its own code."""
-import os
+"""Reads the program's recordings, with none of its own code."""
 import struct
-import subprocess
 import wave
 
 WIDTH, HEIGHT = 504, 130
 HIDDEN, WAITING, SINGING, SUNG = range(4)
-
-
-def run(*arguments):
-    subprocess.run([os.environ["PROGRAM"], *arguments], check=True, stdout=subprocess.DEVNULL)
 
 
 def read_sound(path):
@@ -42,6 +36,20 @@ def read_frames(path):
             canvas[at : at + width] = pixels[y * width : (y + 1) * width]
         frames += [bytes(canvas)] * duration
     return frames
+
+
+def tile_rows(frame, top, height):
+    return frame[top * 10 * WIDTH : (top + height) * 10 * WIDTH]
+
+
+def text_row(frame, row):
+    """The pixels of one of the four text rows."""
+    return tile_rows(frame, 3 * row + 1, 2)
+
+
+def dot_row(frame, row):
+    """The pixels just above a text row, where its count's dots go."""
+    return tile_rows(frame, 3 * row, 1)
 
 
 def expand(compressed):

@@ -1,16 +1,16 @@
 #!/usr/bin/env python3
 """Crowded 80-minute songs are refused promptly, even if both of the lines to find are near the end."""
 import os
-import subprocess
+
+from program import run
 
 
 def refusal(lines, *options):
     with open("a.song", "w") as song:
         song.write("tempo 3000\nnotes r:214\n" + "".join(lines))
-    command = [os.environ["PROGRAM"], "pack", "a.song", "a.disc", *options]
-    result = subprocess.run(command, capture_output=True, text=True, timeout=30)
-    assert result.returncode == 1 and not os.path.exists("a.disc"), result
-    return result.stderr
+    message = run("pack", "a.song", "a.disc", *options, exit_code=1, timeout=30)
+    assert not os.path.exists("a.disc"), message
+    return message
 
 
 TOO_SHORT = "notes r\ncaption End\n"
