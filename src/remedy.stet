@@ -1,4 +1,6 @@
 // What a song's author is told to change, when no allowance would fit the song.
+must only panic explicitly
+
 import ./contents { Name }
 
 // A rest goes after the mark, or with none, before the line.
