@@ -28,7 +28,7 @@ None.
 - Neither a line nor its dots can be drawn until the line four before it is finished and has lingered.
 - A line can't be drawn before the run-in of the last mark above it, nor dots before that of any mark in an earlier sector than their last beat.
 - A drawn line of words stays hidden until it's at most two lines and six seconds away, unless `--notice` asks for more. A song that can't afford that isn't refused, but gets a head start: all of its words and counts may be shown sooner, by the least time that makes it fit.
-- A count's dots appear together, and may appear before their line does.
+- A count's dots appear together, by one color command, and may appear before their line does.
 - A line is hidden once its last note has ended and it has lingered, or within half a second if the side channel is busy, and always by the next mark. If the disc ends while it lingers, it stays in view.
 - A line that lingers as far as a mark is hidden in the mark's own sector. In a song that needs a head start, for that or any other reason, it may go one sector sooner, as a line that ends at the mark does. That goes for all of the lines that linger to one mark, even if it gets the song refused.
 - The sweep across a held syllable never gets a song refused. If the song can't afford a smooth one, all of its sweeps use only leftover room, and may jump or be left out.
